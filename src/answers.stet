@@ -1,0 +1,147 @@
+// Written answers, such as "turn A and B, wait for A, start, wait for B, stop".
+import ./sand { Timer, letters }
+import ./times { Time }
+
+pub type Action =
+  | turn(List<Timer>)
+  | wait             // until the next timer runs out
+  | wait_for(Timer)  // until that timer runs out
+  | wait_time(Time)
+  | start  // the timing
+  | stop
+
+// The answer couldn't be read, so it's neither right nor wrong.
+pub data Unreadable { line_number: Int, reason: Text }
+
+type Word { text: Text, line_number: Int }
+
+// These words only make an answer read as English.
+const filler_words: List<Text> = [
+  "and", "then", "the", "timer", "timers", "over", "for", "until", "to", "run", "runs", "out",
+  "timing",
+]
+
+const separators = ascii_set(" \t\r,;.")
+
+pub fn Action.written(self) -> Text {
+  match self {
+    :turn(timers) => "turn " + timers.map(timer => letters[timer]).join(" ")
+    :wait => "wait"
+    :wait_for(timer) => "wait for {letters[timer]}"
+    :wait_time(time) => "wait {time}"
+    :start => "start"
+    :stop => "stop"
+  }
+}
+
+// Reads an answer to a puzzle that has this many timers.
+pub fn parse(text: Str, timer_count: Int) -> List<Action> {
+  require 1 <= timer_count <= sand.max_timers
+
+  words = split_words(text)
+  var actions = List<Action>(), at = 0, has_started = false
+  while at < words.size {
+    verb = words[at]
+    if actions.last() is some(:stop) { fail verb.unreadable("nothing can come after stop") }
+
+    rest = words[at + 1..]
+    operands = rest[..rest.find_where(word => word.is_verb()) else rest.size]
+    action = parse_action(verb, operands, timer_count)
+    if action is :start {
+      if has_started { fail verb.unreadable("the timing has already been started") }
+      has_started = true
+    }
+
+    actions.push(action)
+    at += 1 + operands.size
+  }
+
+  actions
+}
+
+// Leaves out comments, the numbers of steps, punctuation and filler words.
+fn split_words(text: Str) -> List<Word> {
+  var words = List<Word>()
+  for index, line in text.trim_prefix("\u{feff}").lines() {
+    (before_comment, _) = line.cut('#')
+    for word in without_step_number(before_comment).lower_ascii().split_in(separators) {
+      if not word.is_empty() and not filler_words.any(filler => filler == word) {
+        words.push(Word { text: word, line_number: index + 1 })
+      }
+    }
+  }
+
+  words
+}
+
+// Removes the "3." or "3)" from the front of a line.
+fn without_step_number(line: Str) -> Str {
+  for mark in [".", ")"] {
+    if line.cut_text(mark) is (number, some(rest)) and number.trim().to_u64() is not none {
+      return rest
+    }
+  }
+
+  line
+}
+
+fn Word.is_verb(self) -> Bool { @text is "turn" | "flip" | "wait" | "start" | "stop" }
+
+fn Word.unreadable(self, reason: Str) -> Unreadable {
+  Unreadable { line_number: @line_number, reason }
+}
+
+fn parse_action(verb: Word, operands: [Word], timer_count: Int) -> Action {
+  match verb.text {
+    "turn" | "flip" => {
+      if operands.is_empty() {
+        fail verb.unreadable("say which timers to turn, as in: turn A B")
+      }
+
+      var timers = List<Timer>()
+      for word in operands { timers.append(parse_timers(word, timer_count)) }
+      :turn(timers)
+    }
+    "wait" => {
+      expect_no_more(operands, after: 1)
+      if operands.first() is some(word) { parse_wait(word, timer_count) } else { :wait }
+    }
+    "start" | "stop" => {
+      expect_no_more(operands, after: 0)
+      if verb.text == "start" { :start } else { :stop }
+    }
+    else => fail not_a_verb(verb)
+  }
+}
+
+fn expect_no_more(operands: [Word], after: Size) {
+  if operands.get(after) is some(word) { fail not_a_verb(word) }
+}
+
+fn not_a_verb(word: Word) -> Unreadable {
+  word.unreadable("expected turn, wait, start or stop, but found \"{word.text}\"")
+}
+
+fn parse_wait(word: Word, timer_count: Int) -> Action {
+  if word.text.bytes.first() is not some('0'..='9') {
+    return :wait_for(parse_timer(word, timer_count))
+  }
+
+  // A time needs its colon, since "wait for 4" might mean the four-minute timer.
+  if word.text.has(':') and times.parse(word.text) is some(time) { return :wait_time(time) }
+  fail word.unreadable("wait for a timer or a time, as in: wait for A, or: wait 4:00")
+}
+
+fn parse_timers(word: Word, timer_count: Int) -> List<Timer> {
+  if word.text == "all" or (word.text == "both" and timer_count == 2) {
+    return List.filled_by(timer_count, timer => Timer(timer))
+  }
+
+  [parse_timer(word, timer_count)]
+}
+
+fn parse_timer(word: Word, timer_count: Int) -> Timer {
+  names = letters[..timer_count]
+  names.find_where(letter => letter.equals_no_case_ascii(word.text))
+    else fail word.unreadable("expected a timer ({names.join(", ")}), but found \"{word.text}\"")
+}

@@ -1,0 +1,50 @@
+fn tidied(text: Str, timer_count: Int = 2) -> Text {
+  parse(text, timer_count).map(action => action.written()).join(", ")
+}
+
+fn complaint(text: Str, timer_count: Int = 2) -> Text {
+  _ = parse(text, timer_count) catch e { return "{e.line_number}: {e.reason}" }
+  "none"
+}
+
+test "reads each action" {
+  expect parse("turn A B, wait, start, wait for B, wait 2:30, stop", 2)
+    == [:turn([0, 1]), :wait, :start, :wait_for(1), :wait_time(Time { seconds: 150 }), :stop]
+}
+
+test "reads an answer as a pupil might write it" {
+  text = "\u{feff}# Ada\r\n1. Turn both timers over.\r\n\r\n"
+    + "2) Wait until A runs out, then start timing and flip a, b  # early!\r\n"
+    + " 10. wait for 4:00; STOP timing"
+  expect tidied(text) == "turn A B, wait for A, start, turn A B, wait 4:00, stop"
+  expect tidied("wait for B to run out") == "wait for B"
+  expect tidied("turn all", 3) == "turn A B C"
+  expect tidied("# I give up\n") == ""
+}
+
+test "says which line it can't read, and why" {
+  expect complaint("turn A\n\nshake B") == "3: expected a timer (A, B), but found \"shake\""
+  expect complaint("shake B") == "1: expected turn, wait, start or stop, but found \"shake\""
+  expect complaint("turn C") == "1: expected a timer (A, B), but found \"c\""
+  expect complaint("turn both", 3) == "1: expected a timer (A, B, C), but found \"both\""
+  expect complaint("turn\nwait") == "1: say which timers to turn, as in: turn A B"
+  expect complaint("wait for A and B") == "1: expected turn, wait, start or stop, but found \"b\""
+  expect complaint("start A") == "1: expected turn, wait, start or stop, but found \"a\""
+  expect complaint("start\nstart") == "2: the timing has already been started"
+  expect complaint("stop\nwait") == "2: nothing can come after stop"
+}
+
+test "doesn't guess what a number means" {
+  expect complaint(each("wait for 4", "wait 2.30", "wait 2:3", "wait 0:00")) != "none"
+  expect complaint("turn A, wait\n2.30") != "none"
+}
+
+test "reads back what it writes" (action: Action) {
+  if action is :turn([]) {
+    expect parse(action.written(), 3) fails Unreadable { .. }
+  } else {
+    expect parse(action.written(), 3) == [action]
+  }
+}
+
+test "no text makes it panic" (text: Text) { _ = complaint(text) }
