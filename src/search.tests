@@ -1,0 +1,44 @@
+import ./helpers { fewest_turns_by_model, in_seconds }
+
+fn finished(lengths: [Int], move_limit: MoveLimit) -> Search {
+  var search = Search.new(in_seconds(lengths), move_limit)
+  while not search.is_finished() { search.deepen() }
+  search
+}
+
+test "nine from four and seven takes five turns, and four moves" {
+  expect finished([4, 7], 4).fewest_turns().get(9) == 5
+  expect finished([4, 7], 3).fewest_turns().get(9) is none
+}
+
+test "one timer measures only its multiples" {
+  expect finished([5], 3).fewest_turns() == Map.of_pairs([(Seconds(5), 1), (10, 2), (15, 3)])
+}
+
+test "agrees with trying every answer, for small timers" {
+  lengths =
+    each<List<Int>>([3], [4, 4], [4, 7], [2, 9], [3, 3, 5], [2, 4, 6], [11, 4, 7], [5, 13, 16])
+  move_limit = each(1..=4)
+  expect as_ints(finished(lengths, move_limit).fewest_turns())
+    == fewest_turns_by_model(lengths, move_limit)
+}
+
+type Length = Int where 1 <= it <= 20
+
+test "agrees with trying every answer, for any three timers" (a: Length, b: Length, c: Length) {
+  expect as_ints(finished([a, b, c], 3).fewest_turns()) == fewest_turns_by_model([a, b, c], 3)
+}
+
+test "a search that stops early has all the durations up to its turns" {
+  var search = Search.new(in_seconds([4, 7, 12]), 3)
+  turns = each(0..10)
+  for _ in 0..turns { search.deepen() }
+
+  var expected = fewest_turns_by_model([4, 7, 12], 3)
+  expected.retain((_, fewest) => fewest <= turns)
+  expect as_ints(search.fewest_turns()) == expected
+}
+
+fn as_ints(fewest: Map<Seconds, Int>) -> Map<Int, Int> {
+  Map.of_pairs(fewest.map((seconds, turns) => (Int(seconds), turns)))
+}
