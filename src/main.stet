@@ -6,11 +6,24 @@ import ./answers
 import ./marking { MoveLimit, Puzzle }
 import ./pages
 import ./sand { Lengths }
+import ./search { Search }
 import ./times { Time }
+
+// With three awkward timers, each further turn more than doubles the search. Unless it's told how
+// far to go, explore stops once the search is this large, and doesn't use up the machine's memory.
+const comfortable_visits = 3_000_000
+
+type Count = Int where it >= 1, "must be at least 1"
 
 // Sets and marks sand timer puzzles. Give one to three timers, such as 4 or 2:30.
 type Command =
-  | mark(timers: Lengths, Mark)  // replay a written answer, and say whether it's correct
+  | explore(timers: Lengths, Explore)  // list the durations that can be measured
+  | mark(timers: Lengths, Mark)        // replay a written answer, and say whether it's correct
+
+data Explore {
+  moves: MoveLimit,   // the most moments at which timers may be turned
+  max_turns: Count?,  // search up to this many turns, however much memory that takes
+}
 
 data Mark {
   moves: MoveLimit,   // the most moments at which timers may be turned
@@ -19,6 +32,7 @@ data Mark {
 }
 
 Command is cli.Cli
+Explore is cli.Cli { moves as "-m --moves N", max_turns as "--max-turns N" }
 
 Mark is cli.Cli {
   moves as "-m --moves N", target as "-t --target TIME", answer as "-a --answer FILE"
@@ -29,15 +43,30 @@ table Outcome  | exit_code: u8 {
   wrong_answer | 1
   bad_input    | 2
   lost_output  | 3
+  cut_short    | 4
 }
 
 fn main() -> u8 {
   command = cli.read<Command>("sandtimer") catch e { return cli.report(e) }
   outcome = match command {
+    :explore(lengths, options) => explore(lengths, options)
     :mark(lengths, options) => mark(lengths, options)
   }
 
   outcome.exit_code
+}
+
+fn explore(lengths: Lengths, options: Explore) -> Outcome {
+  max_visits: Int? = if options.max_turns is none { comfortable_visits } else { none }
+  var search = Search.new(lengths, options.moves)
+  search.run(options.max_turns, max_visits)
+
+  outcome = print(pages.duration_list(search), :success)
+  if outcome is :success and options.max_turns is none and not search.is_finished() {
+    return complain(:cut_short, "the search grew large. To go further, give --max-turns")
+  }
+
+  outcome
 }
 
 fn mark(lengths: Lengths, options: Mark) -> Outcome {

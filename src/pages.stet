@@ -3,7 +3,34 @@ import unicode
 import ./answers { Action }
 import ./marking { Foul, Puzzle, Replay, Scene }
 import ./sand { Lengths, letters }
+import ./search { Search }
 import ./times
+
+const durations_per_line = 8
+
+pub fn duration_list(search: Search) -> Text {
+  fewest_turns = search.fewest_turns()
+  var rows: List<List<Text>> = []
+  for turns, entries in fewest_turns.entry_list().group_by(entry => entry.value) {
+    var label = turns.with_noun("turn", "turns") + ":"
+    for line in entries.map(entry => entry.key).sorted().chunks(durations_per_line) {
+      var row: List<Text> = [replace(edit label, "")]
+      row.append(line.map(seconds => times.format(seconds)))
+      rows.push(row)
+    }
+  }
+
+  count = fewest_turns.size.with_noun("duration", "durations")
+  summary = if search.is_finished() {
+    "In all, {count} can be measured."
+  } else {
+    "{count} can be measured in up to {search.turns_tried.with_noun("turn", "turns")}. "
+      + "The search stopped there, so there may be more."
+  }
+
+  listing = unicode.format_table(rows, List.filled(1 + durations_per_line, unicode.Align.right))
+  "{equipment(search.lengths, search.move_limit)}\n\n{listing}\n{summary}\n"
+}
 
 pub fn marked_answer(puzzle: Puzzle, actions: [Action], replay: Replay) -> Text {
   "Measure {puzzle.target}.\n{equipment(puzzle.lengths, puzzle.move_limit)}\n\n"

@@ -38,11 +38,17 @@ pub fn Search.new(lengths: Lengths, move_limit: MoveLimit) -> Search {
 // Says whether more turns can't reach anything new.
 pub fn Search.is_finished(self) -> Bool { @first_open == @visits.size }
 
-// The memory that a search uses is in proportion to this.
-pub fn Search.size(self) -> Size { @visits.size }
+// Deepens the search until it's finished, has tried `max_turns` or has more than `max_visits`.
+pub fn Search.run(edit self, max_turns: Int?, max_visits: Int?) {
+  while not @is_finished() {
+    if max_turns is some(limit) and @turns_tried >= limit { return }
+    if max_visits is some(limit) and @visits.size > limit { return }
+    @deepen()
+  }
+}
 
 // Tries the plans that have one more turn than any so far.
-pub fn Search.deepen(edit self) {
+fn Search.deepen(edit self) {
   turns = @turns_tried + 1
 
   // This goes on into the visits that it adds, to try waiting without a turn.

@@ -2,7 +2,7 @@ import ./helpers { fewest_turns_by_model, in_seconds }
 
 fn finished(lengths: [Int], move_limit: MoveLimit) -> Search {
   var search = Search.new(in_seconds(lengths), move_limit)
-  while not search.is_finished() { search.deepen() }
+  search.run(max_turns: none, max_visits: none)
   search
 }
 
@@ -32,10 +32,20 @@ test "agrees with trying every answer, for any three timers" (a: Length, b: Leng
 test "a search that stops early has all the durations up to its turns" {
   var search = Search.new(in_seconds([4, 7, 12]), 3)
   turns = each(0..10)
-  for _ in 0..turns { search.deepen() }
+  search.run(max_turns: turns, max_visits: none)
 
   var expected = fewest_turns_by_model([4, 7, 12], 3)
   expected.retain((_, fewest) => fewest <= turns)
+  expect as_ints(search.fewest_turns()) == expected
+}
+
+test "a search that grows too large stops after a whole number of turns" {
+  var search = Search.new(in_seconds([187, 313, 689]), 1000)
+  search.run(max_turns: none, max_visits: 100)
+  expect not search.is_finished() and search.turns_tried == 4
+
+  var expected = fewest_turns_by_model([187, 313, 689], 4)
+  expected.retain((_, fewest) => fewest <= 4)
   expect as_ints(search.fewest_turns()) == expected
 }
 

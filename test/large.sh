@@ -1,0 +1,17 @@
+#!/bin/sh
+# Runs the built program, $PROGRAM, on the largest inputs. It runs in an empty folder.
+set -e
+
+"$PROGRAM" explore 3:07 5:13 11:29 --moves 8 > out
+grep -qF 'In all, 1,170 durations' out
+
+# No machine could finish this search, so it has to stop and say so.
+code=0
+"$PROGRAM" explore 3:07 5:13 11:29 --moves 9223372036854775807 > out 2> err || code=$?
+test "$code" = 4
+grep -qF 'there may be more' out
+grep -qF -- --max-turns err
+
+awk 'BEGIN { for (i = 0; i < 100000; i++) print "turn A, wait" }' > answer
+"$PROGRAM" mark 0:01 --moves 100000 --target 1666:40 < answer > out
+grep -qF 'Correct: 1666:40 in 100,000 turns' out
