@@ -94,3 +94,25 @@ pub fn Search.fewest_turns(self) -> Map<Seconds, Int> {
 
   fewest
 }
+
+// Returns one plan or more for each duration whose fewest turns are `turns`.
+pub fn Search.best_plans(self, turns: Int) -> List<(Seconds, List<Step>)> {
+  fewest = @fewest_turns()
+  var found = List<(Seconds, List<Step>)>()
+  for index, visit in @visits {
+    timed = visit.position.timed
+    if visit.turns == turns and fewest.get(timed) == turns { found.push((timed, @plan_to(index))) }
+  }
+
+  found
+}
+
+fn Search.plan_to(self, index: Size) -> List<Step> {
+  var plan = List<Step>(), at = index
+  while at > 0 {
+    plan.push(@visits[at].step)
+    at = @visits[at].previous
+  }
+
+  plan.reversed()
+}

@@ -1,0 +1,93 @@
+// Chooses a worksheet's puzzles from what a search has found.
+import ./answers { Action }
+import ./marking { Puzzle }
+import ./plans { Step }
+import ./sand { Sand }
+import ./search { Search }
+import ./times { Time }
+
+// A puzzle and its key. The fields are read-only, so that `check` is the only way to make one.
+pub type Solved {
+  pub readonly puzzle: Puzzle,
+  pub readonly key: Text,
+  pub readonly turns: Int,
+  has_early_turn: Bool,  // whether the key turns a timer that's still running
+  total_seconds: Int,    // including any wait before the timing starts
+}
+
+// Returns `count` puzzles, or all that there are, with the easiest first.
+pub fn choose(search: Search, count: Size) -> List<Solved> {
+  var supply = Map<Int, Int>()
+  for _, turns in search.fewest_turns() { supply.increment(turns) }
+
+  var chosen = List<Solved>()
+  for turns, share in share_out(supply, count) {
+    if share > 0 {
+      chosen.extend(most_interesting(search, turns).first_items(share))
+    }
+  }
+
+  chosen.sorted_by(solved => (solved.turns, solved.puzzle.target.seconds))
+}
+
+// Given how many puzzles there are for each number of turns, in rising order, says how many to take
+// of each. They're dealt in rounds, and a last, short round is spread evenly up to the hardest.
+fn share_out(supply: Map<Int, Int>, count: Size) -> Map<Int, Int> {
+  var shares = Map.of_pairs(supply.map((turns, _) => (turns, 0))), left = Int(count)
+  while left > 0 {
+    var open = supply.keys().filter(turns => shares[turns] < supply[turns])
+
+    // A puzzle of one turn is just a timer's length, so it's a last resort.
+    if open.size > 1 { open.retain(turns => turns > 1) }
+    if open.is_empty() { break }
+
+    dealt = min(left, open.size)
+    for place in 1..=dealt { shares.increment(open[place * open.size / dealt - 1]) }
+    left -= dealt
+  }
+
+  shares
+}
+
+// Returns each puzzle that needs this many turns, with its quickest key. Those that turn a timer
+// early come first, then those that are over soonest, and then those that start timing soonest.
+fn most_interesting(search: Search, turns: Int) -> List<Solved> {
+  var solved = search.best_plans(turns).map(((seconds, plan)) => {
+    puzzle = Puzzle {
+      lengths: search.lengths,
+      move_limit: search.move_limit,
+      target: Time { seconds },
+    }
+
+    check(puzzle, turns, plan)
+  })
+
+  solved.sort_by(
+    entry => (entry.puzzle.target.seconds, entry.total_seconds, not entry.has_early_turn)
+  )
+  solved.dedup_by(entry => entry.puzzle.target.seconds)
+  solved.sorted_by(
+    entry => (not entry.has_early_turn, entry.total_seconds, -entry.puzzle.target.seconds)
+  )
+}
+
+// Writes the key, and marks those very words as if a pupil had handed them in.
+fn check(puzzle: Puzzle, turns: Int, plan: [Step]) -> Solved {
+  key = plans.write_out(puzzle.lengths, plan).map(action => action.written()).join(", ")
+  actions = answers.parse(key, puzzle.lengths.size) catch _ { panic("a key can't be read") }
+  replay = marking.mark(puzzle, actions)
+  end = replay.end()
+  if replay.verdict is not :correct or end.turns != turns { panic("a key failed its check") }
+
+  var has_early_turn = false, before = replay.start
+  for index, action in actions {
+    if turns_early(before.sand, action) { has_early_turn = true }
+    before = replay.scenes[index]
+  }
+
+  Solved { puzzle, key, turns, has_early_turn, total_seconds: end.clock }
+}
+
+fn turns_early(before: Sand, action: Action) -> Bool {
+  action is :turn(timers) and timers.any(timer => before.glasses[timer].top > 0)
+}
