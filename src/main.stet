@@ -8,6 +8,7 @@ import ./pages
 import ./sand { Lengths }
 import ./search { Search }
 import ./times { Time }
+import ./worksheets
 
 // With three awkward timers, each further turn more than doubles the search. Unless it's told how
 // far to go, explore stops once the search is this large, and doesn't use up the machine's memory.
@@ -17,12 +18,20 @@ type Count = Int where it >= 1, "must be at least 1"
 
 // Sets and marks sand timer puzzles. Give one to three timers, such as 4 or 2:30.
 type Command =
-  | explore(timers: Lengths, Explore)  // list the durations that can be measured
-  | mark(timers: Lengths, Mark)        // replay a written answer, and say whether it's correct
+  | explore(timers: Lengths, Explore)      // list the durations that can be measured
+  | worksheet(timers: Lengths, Worksheet)  // print puzzles, graded by the turns that they need
+  | mark(timers: Lengths, Mark)            // replay a written answer, and say whether it's correct
 
 data Explore {
   moves: MoveLimit,   // the most moments at which timers may be turned
   max_turns: Count?,  // search up to this many turns, however much memory that takes
+}
+
+data Worksheet {
+  moves: MoveLimit,      // the most moments at which timers may be turned
+  puzzles: Count = 10,   // how many puzzles to set
+  max_turns: Count = 7,  // the most turns that a puzzle may need
+  key: Bool,             // print the answers to that same worksheet
 }
 
 data Mark {
@@ -33,6 +42,10 @@ data Mark {
 
 Command is cli.Cli
 Explore is cli.Cli { moves as "-m --moves N", max_turns as "--max-turns N" }
+
+Worksheet is cli.Cli {
+  moves as "-m --moves N", puzzles as "-n --puzzles N", max_turns as "--max-turns N"
+}
 
 Mark is cli.Cli {
   moves as "-m --moves N", target as "-t --target TIME", answer as "-a --answer FILE"
@@ -50,6 +63,7 @@ fn main() -> u8 {
   command = cli.read<Command>("sandtimer") catch e { return cli.report(e) }
   outcome = match command {
     :explore(lengths, options) => explore(lengths, options)
+    :worksheet(lengths, options) => worksheet(lengths, options)
     :mark(lengths, options) => mark(lengths, options)
   }
 
@@ -67,6 +81,18 @@ fn explore(lengths: Lengths, options: Explore) -> Outcome {
   }
 
   outcome
+}
+
+fn worksheet(lengths: Lengths, options: Worksheet) -> Outcome {
+  var search = Search.new(lengths, options.moves)
+  search.run(options.max_turns, max_visits: none)
+
+  puzzles = worksheets.choose(search, options.puzzles)
+  if puzzles.size < options.puzzles {
+    Log.line("sandtimer: these limits allow only {puzzles.size} of the {options.puzzles} puzzles")
+  }
+
+  print(pages.worksheet(lengths, options.moves, puzzles, options.key), :success)
 }
 
 fn mark(lengths: Lengths, options: Mark) -> Outcome {

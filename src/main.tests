@@ -41,6 +41,63 @@ test "explore says when its list stops short" with scenarios {
   })
 }
 
+test "a worksheet grades its puzzles, and gives nothing away" with scenarios {
+  with_tool(() => {
+    result = run_command("worksheet 4 7 --moves 4 --puzzles 2")
+    expect (result.exit_code, result.stderr) == (0, "")
+    expect result.stdout.contains("Timers: A = 4:00, B = 7:00. At most 4 moves.")
+    expect result.stdout.contains(
+      "Steady\n------\n\n 1. Measure 1:00. It can be done in 3 turns.\n\n    __"
+    )
+    expect result.stdout.contains(
+      "Tricky\n------\n\n 2. Measure 9:00. It can be done in 5 turns.\n\n    __"
+    )
+    expect not result.stdout.contains("wait for B")
+  })
+}
+
+test "each printed key is marked correct, in the printed turns" with scenarios {
+  setup = each("4 7 -m 4", "2:30 -m 12", "3 3 -m 10", "0:45 2:20 5 -m 5")
+  worksheet = "worksheet {setup} --max-turns 10"
+  with_tool(() => {
+    sheet = run_command(worksheet).stdout
+    var count = 0
+    for paragraph in run_command("{worksheet} --key").stdout.split_text("\n\n") {
+      (question, some(key)) = paragraph.cut('\n') else continue
+      [_, "Measure", target, .., turns, _] = question.words().list()[..] else continue
+      expect sheet.contains(question)
+
+      time = target.trim_suffix(".")
+      (exit_code, verdict) = last_line(run_command("mark {setup} -t {time}", input: key))
+      expect exit_code == 0 and verdict.starts_with("Correct: {time} in {turns} turn")
+      count += 1
+    }
+
+    expect count == 10
+  })
+}
+
+test "a worksheet says when there are too few puzzles" with scenarios {
+  with_tool(() => {
+    expect run_command("worksheet 2:30 --moves 1 --key") == CommandResult {
+      stderr: "sandtimer: these limits allow only 1 of the 10 puzzles\n",
+      stdout: """
+        SAND TIMER PUZZLES: KEY
+
+        Timers: A = 2:30. At most 1 move.
+        Each answer has the fewest turns. Other answers may be correct too.
+
+        Warm-up
+        -------
+
+         1. Measure 2:30. It can be done in 1 turn.
+            start, turn A, wait for A, stop
+
+        """,
+    }
+  })
+}
+
 test "mark shows both bulbs of each timer after every step" with scenarios {
   with_tool(() => {
     expect run_command("{mark_nine} --answer ada.txt") == CommandResult {
@@ -98,6 +155,7 @@ test "an answer that can't be read isn't marked" with scenarios {
 test "refuses bad timers, limits and targets" with scenarios {
   arguments = each(
     "explore 4 7",
+    "worksheet 4 7 -m 4 --puzzles 0",
     "explore 4 7 -m 4 --max-turns 0",
     "mark -m 4 -t 9",
     "mark 1 2 3 4 -m 4 -t 9",

@@ -5,8 +5,82 @@ import ./marking { Foul, Puzzle, Replay, Scene }
 import ./sand { Lengths, letters }
 import ./search { Search }
 import ./times
+import ./worksheets { Solved }
 
 const durations_per_line = 8
+const answer_width = 68
+
+table grade(turns: Int) -> Str {
+  ..=2  => "Warm-up"
+  3..=4 => "Steady"
+  5..=6 => "Tricky"
+  else  => "Fiendish"
+}
+
+const instructions = """
+  Measure each time exactly, in as few turns as you can.
+
+  - Every timer begins with its sand in the bottom bulb.
+  - You may turn timers only at the start, or just as one runs out.
+    You may turn a timer that is still running.
+  - Each timer that you turn over is one turn.
+    All the turns at one moment make one move. Waiting is free.
+  - You may start timing at once, or later, as a timer runs out.
+
+  Write your steps in order, with these words:
+    turn A       turn timer A over (you may name several timers)
+    wait for A   wait until timer A runs out
+    start, stop  start and stop timing
+  """
+
+pub fn worksheet(lengths: Lengths, move_limit: Int, puzzles: [Solved], with_key: Bool) -> Text {
+  var page = if with_key {
+    "SAND TIMER PUZZLES: KEY\n\n{equipment(lengths, move_limit)}\n"
+      + "Each answer has the fewest turns. Other answers may be correct too.\n"
+  } else {
+    "SAND TIMER PUZZLES          Name: {"_".repeat(30)}\n\n"
+      + "{equipment(lengths, move_limit)}\n\n{instructions}\n"
+  }
+
+  for index, solved in puzzles {
+    heading = grade(solved.turns)
+    if index == 0 or heading != grade(puzzles[index - 1].turns) {
+      page.add("\n{heading}\n{"-".repeat(heading.size)}\n")
+    }
+
+    turns = solved.turns.with_noun("turn", "turns")
+    page.add(
+      "\n{"{index + 1}".pad_start(2)}. Measure {solved.puzzle.target}. It can be done in {turns}.\n"
+    )
+    page.add(if with_key { wrapped(solved.key) } else { blank_lines(solved.turns) })
+  }
+
+  page
+}
+
+// Breaks a key into indented lines, between its steps.
+fn wrapped(key: Str) -> Text {
+  var lines = "", line = ""
+  for step in key.split_text(", ") {
+    if not line.is_empty() {
+      line.add(",")
+      if line.size + step.size + 2 > answer_width {
+        lines.add("    {replace(edit line, "")}\n")
+      } else {
+        line.add(" ")
+      }
+    }
+
+    line.add(step)
+  }
+
+  lines + "    {line}\n"
+}
+
+// Leaves a line to write on for every three turns.
+fn blank_lines(turns: Int) -> Text {
+  "\n    {"_".repeat(answer_width)}\n".repeat(turns.ceil_div(3))
+}
 
 pub fn duration_list(search: Search) -> Text {
   fewest_turns = search.fewest_turns()

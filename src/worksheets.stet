@@ -16,7 +16,7 @@ pub type Solved {
 }
 
 // Returns `count` puzzles, or all that there are, with the easiest first.
-pub fn choose(search: Search, count: Size) -> List<Solved> {
+pub fn choose(search: Search, count: Int) -> List<Solved> {
   var supply = Map<Int, Int>()
   for _, turns in search.fewest_turns() { supply.increment(turns) }
 
@@ -32,8 +32,8 @@ pub fn choose(search: Search, count: Size) -> List<Solved> {
 
 // Given how many puzzles there are for each number of turns, in rising order, says how many to take
 // of each. They're dealt in rounds, and a last, short round is spread evenly up to the hardest.
-fn share_out(supply: Map<Int, Int>, count: Size) -> Map<Int, Int> {
-  var shares = Map.of_pairs(supply.map((turns, _) => (turns, 0))), left = Int(count)
+fn share_out(supply: Map<Int, Int>, count: Int) -> Map<Int, Int> {
+  var shares = Map.of_pairs(supply.map((turns, _) => (turns, 0))), left = count
   while left > 0 {
     var open = supply.keys().filter(turns => shares[turns] < supply[turns])
 
@@ -54,7 +54,7 @@ fn share_out(supply: Map<Int, Int>, count: Size) -> Map<Int, Int> {
 fn most_interesting(search: Search, turns: Int) -> List<Solved> {
   var solved = search.best_plans(turns).map(((seconds, plan)) => {
     puzzle = Puzzle {
-      lengths: search.lengths,
+      lengths: copy search.lengths,
       move_limit: search.move_limit,
       target: Time { seconds },
     }

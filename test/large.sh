@@ -12,6 +12,15 @@ test "$code" = 4
 grep -qF 'there may be more' out
 grep -qF -- --max-turns err
 
+# A worksheet only searches as far as its hardest puzzle, whatever the move limit.
+"$PROGRAM" worksheet 3:07 5:13 11:29 --moves 9223372036854775807 --key > out
+test "$(grep -c 'It can be done' out)" = 10
+
+# This checks a key for every duration.
+"$PROGRAM" worksheet 3:07 5:13 11:29 --moves 8 --max-turns 24 --puzzles 9223372036854775807 --key \
+  > out 2> err
+test "$(grep -c 'It can be done' out)" = 1170
+
 awk 'BEGIN { for (i = 0; i < 100000; i++) print "turn A, wait" }' > answer
 "$PROGRAM" mark 0:01 --moves 100000 --target 1666:40 < answer > out
 grep -qF 'Correct: 1666:40 in 100,000 turns' out
