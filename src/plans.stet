@@ -12,7 +12,11 @@ pub const all_steps: List<Step> = List.filled_by(16, bits => Step {
   starts_timing: bits >= 8,
 })
 
-pub fn Step.turns(self) -> Int { @turned.count(is_turned => is_turned) }
+pub fn Step.turns(self) -> Int {
+  claim 0 <= result <= max_timers
+
+  @turned.count(is_turned => is_turned)
+}
 
 pub fn Step.moves(self) -> Int {
   if @turns() > 0 { 1 } else { 0 }
@@ -28,21 +32,59 @@ pub fn Position.start(lengths: Lengths) -> Position {
 // Returns none if the step leaves no timer running, starts the timing again, or takes it past the
 // longest time that a puzzle can ask for.
 pub fn Position.after(self, step: Step) -> Position? {
+  spec tops = [
+    top_once_turned(@sand, step, 0),
+    top_once_turned(@sand, step, 1),
+    top_once_turned(@sand, step, 2),
+  ]
+  spec span = sooner(tops[0], sooner(tops[1], tops[2]))
+  spec total = if step.starts_timing or @timed > 0 { @timed + span } else { 0 }
+  claim (result is none)
+    == (span == 0 or (step.starts_timing and @timed > 0) or total > times.max_seconds)
+  claim if result is some(next) { next.timed == total }
+  claim if result is some(next) {
+    every timer, glass in next.sand.glasses {
+      glass.top == max(tops[timer] - span, 0)
+        and glass.top + glass.bottom == @sand.glasses[timer].top + @sand.glasses[timer].bottom
+    }
+  }
+
   if step.starts_timing and @timed > 0 { return none }
 
-  var next = @sand
-  waited = try take_step(edit next, step)
-  is_timing = step.starts_timing or @timed > 0
-  Position { sand: next, timed: if is_timing { try Seconds.of(@timed + waited) } else { 0 } }
-}
-
-// Returns how long the step took, or none if it leaves no timer running.
-pub fn take_step(edit current: Sand, step: Step) -> Seconds? {
+  var current = @sand
   for timer in 0..max_timers {
     if step.turned[timer] { current.turn(timer) }
   }
 
-  current.wait()
+  waited = try current.wait()
+  is_timing = step.starts_timing or @timed > 0
+  Position { sand: current, timed: if is_timing { try Seconds.of(@timed + waited) } else { 0 } }
+}
+
+spec fn top_once_turned(before: Sand, step: Step, timer: Timer) -> Int {
+  if step.turned[timer] { before.glasses[timer].bottom } else { before.glasses[timer].top }
+}
+
+// Returns the sooner of two times until a timer runs out, where 0 means that it isn't running.
+spec fn sooner(a: Int, b: Int) -> Int {
+  if a == 0 or b == 0 { a + b } else { min(a, b) }
+}
+
+pub spec fn end_of(lengths: Lengths, plan: [Step]) -> Position? {
+  last = plan.last() else return Position.start(lengths)
+  before = try end_of(lengths, plan[..plan.size - 1])
+  before.after(last)
+}
+
+pub spec fn turns_in(plan: [Step]) -> Int { plan.sum(step => step.turns()) }
+pub spec fn moves_in(plan: [Step]) -> Int { plan.sum(step => step.moves()) }
+
+// Says whether a plan solves the puzzle of measuring `seconds`.
+pub spec fn solves(plan: [Step], lengths: Lengths, move_limit: Int, seconds: Int) -> Bool {
+  end_of(lengths, plan) is some(end)
+    and end.timed == seconds
+    and seconds > 0
+    and moves_in(plan) <= move_limit
 }
 
 // Puts a plan in the words that a pupil would use.
