@@ -103,7 +103,7 @@ pub fn duration_list(search: Search) -> Text {
   }
 
   listing = unicode.format_table(rows, List.filled(1 + durations_per_line, unicode.Align.right))
-  "{equipment(search.lengths, search.move_limit)}\n\n{listing}\n{summary}\n"
+  "{equipment(search.visits.lengths, search.visits.move_limit)}\n\n{listing}\n{summary}\n"
 }
 
 pub fn marked_answer(puzzle: Puzzle, actions: [Action], replay: Replay) -> Text {

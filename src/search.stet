@@ -1,48 +1,30 @@
 // Finds the fewest turns for each duration, by trying all plans of one turn, then of two, and so
 // on.
 import ./marking { MoveLimit }
-import ./plans { Position, Step, all_steps }
+import ./plans { Step, solves, turns_in }
 import ./sand { Lengths, max_timers }
 import ./times { Seconds }
-
-// A position, and one plan that reaches it: the plan of visit number `previous`, and then `step`.
-data Visit { position: Position, turns: Int, moves: Int, previous: Size, step: Step }
+import ./visits { Visits, is_reached, plan_of }
 
 pub type Search {
-  pub readonly lengths: Lengths,
-  pub readonly move_limit: MoveLimit,
+  pub readonly visits: Visits,
   pub readonly turns_tried: Int,
-
-  // These are in order of turns. A position is visited again if that takes fewer moves, even with
-  // more turns, since the move limit may then let it go further.
-  visits: List<Visit>,
-  latest_visit: Map<Position, Size>,
-
-  // Every step has been tried from the visits before this one.
-  first_open: Size,
+  first_open: Size,  // Every step has been tried from the visits before this one.
 }
+  claim every visit in @visits.list { visit.turns <= @turns_tried }
 
 pub fn Search.new(lengths: Lengths, move_limit: MoveLimit) -> Search {
-  position = Position.start(lengths)
-  no_step = Step { turned: [false; max_timers], starts_timing: false }
-  Search {
-    lengths,
-    move_limit,
-    turns_tried: 0,
-    visits: [Visit { position, turns: 0, moves: 0, previous: 0, step: no_step }],
-    latest_visit: Map.of_pairs([(position, 0)]),
-    first_open: 0,
-  }
+  Search { visits: Visits.new(lengths, move_limit), turns_tried: 0, first_open: 0 }
 }
 
 // Says whether more turns can't reach anything new.
-pub fn Search.is_finished(self) -> Bool { @first_open == @visits.size }
+pub fn Search.is_finished(self) -> Bool { @first_open == @visits.list.size }
 
 // Deepens the search until it's finished, has tried `max_turns` or has more than `max_visits`.
 pub fn Search.run(edit self, max_turns: Int?, max_visits: Int?) {
   while not @is_finished() {
     if max_turns is some(limit) and @turns_tried >= limit { return }
-    if max_visits is some(limit) and @visits.size > limit { return }
+    if max_visits is some(limit) and @visits.list.size > limit { return }
     @deepen()
   }
 }
@@ -53,43 +35,57 @@ fn Search.deepen(edit self) {
 
   // This goes on into the visits that it adds, to try waiting without a turn.
   var index = @first_open
-  while index < @visits.size {
-    @try_steps(index, turns)
+  while index < @visits.list.size {
+    @visits.try_steps(index, turns)
     index += 1
   }
 
   @turns_tried = turns
-  while @first_open < @visits.size and @visits[@first_open].turns + max_timers <= turns {
+  while @first_open < @visits.list.size and @visits.list[@first_open].turns + max_timers <= turns {
     @first_open += 1
   }
 }
 
-// Tries each step that brings this visit's plan to exactly `turns` turns.
-fn Search.try_steps(edit self, index: Size, turns: Int) {
-  visit = @visits[index]
-  for step in all_steps {
-    moves = visit.moves + step.moves()
-    if visit.turns + step.turns() != turns or moves > @move_limit { continue }
-    position = visit.position.after(step) else continue
-    @offer(Visit { position, turns, moves, previous: index, step })
-  }
+pub spec fn Search.is_solution(self, plan: [Step], seconds: Int) -> Bool {
+  solves(plan, @visits.lengths, @visits.move_limit, seconds)
 }
 
-fn Search.offer(edit self, visit: Visit) {
-  if @latest_visit.get(visit.position) is some(index) and @visits[index].moves <= visit.moves {
-    return
-  }
+pub spec fn Search.can_measure(self, seconds: Int, turns: Int) -> Bool {
+  any plan: List<Step> { @is_solution(plan, seconds) and turns_in(plan) == turns }
+}
 
-  @latest_visit[visit.position] = @visits.size
-  @visits.push(visit)
+proof fn visit_measures(search: Search, index: Size) {
+  require index < search.visits.list.size
+
+  spec visit = search.visits.list[index]
+
+  require visit.position.timed > 0
+
+  claim search.can_measure(visit.position.timed, visit.turns)
+
+  is_reached(search.visits, index)
+  is_example(search, plan_of(search.visits.list, index), visit.position.timed, visit.turns)
+}
+
+proof fn is_example(search: Search, plan: List<Step>, seconds: Int, turns: Int) {
+  require search.is_solution(plan, seconds) and turns_in(plan) == turns
+  claim search.can_measure(seconds, turns)
 }
 
 // Returns each duration that has been measured, with the fewest turns that it takes.
 pub fn Search.fewest_turns(self) -> Map<Seconds, Int> {
+  // Each duration can be measured in the turns that are given for it.
+  claim every seconds, turns in result { @can_measure(seconds, turns) }
+
   var fewest = Map<Seconds, Int>()
-  for visit in @visits {
+  for index, visit in @visits.list {
+    invariant every seconds, turns in fewest { @can_measure(seconds, turns) }
+
     timed = visit.position.timed
-    if timed > 0 and not fewest.has(timed) { fewest[timed] = visit.turns }
+    if timed > 0 and not fewest.has(timed) {
+      proof visit_measures(self, index)
+      fewest[timed] = visit.turns
+    }
   }
 
   fewest
@@ -99,20 +95,12 @@ pub fn Search.fewest_turns(self) -> Map<Seconds, Int> {
 pub fn Search.best_plans(self, turns: Int) -> List<(Seconds, List<Step>)> {
   fewest = @fewest_turns()
   var found = List<(Seconds, List<Step>)>()
-  for index, visit in @visits {
+  for index, visit in @visits.list {
     timed = visit.position.timed
-    if visit.turns == turns and fewest.get(timed) == turns { found.push((timed, @plan_to(index))) }
+    if visit.turns == turns and fewest.get(timed) == turns {
+      found.push((timed, @visits.plan_to(index)))
+    }
   }
 
   found
-}
-
-fn Search.plan_to(self, index: Size) -> List<Step> {
-  var plan = List<Step>(), at = index
-  while at > 0 {
-    plan.push(@visits[at].step)
-    at = @visits[at].previous
-  }
-
-  plan.reversed()
 }

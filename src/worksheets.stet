@@ -54,8 +54,8 @@ fn share_out(supply: Map<Int, Int>, count: Int) -> Map<Int, Int> {
 fn most_interesting(search: Search, turns: Int) -> List<Solved> {
   var solved = search.best_plans(turns).map(((seconds, plan)) => {
     puzzle = Puzzle {
-      lengths: copy search.lengths,
-      move_limit: search.move_limit,
+      lengths: copy search.visits.lengths,
+      move_limit: search.visits.move_limit,
       target: Time { seconds },
     }
 
