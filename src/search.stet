@@ -1,10 +1,10 @@
 // Finds the fewest turns for each duration, by trying all plans of one turn, then of two, and so
 // on.
 import ./marking { MoveLimit }
-import ./plans { Step, solves, turns_in }
+import ./plans { Step, end_of, moves_in, solves, turns_in }
 import ./sand { Lengths, max_timers }
 import ./times { Seconds }
-import ./visits { Visits, is_reached, plan_of }
+import ./visits { Visits, is_reached, plan_of, stays_tried }
 
 pub type Search {
   pub readonly visits: Visits,
@@ -12,6 +12,13 @@ pub type Search {
   first_open: Size,  // Every step has been tried from the visits before this one.
 }
   claim every visit in @visits.list { visit.turns <= @turns_tried }
+  claim every visit in @visits.list {
+    every step: Step {
+      if visit.turns + step.turns() <= @turns_tried { @visits.has_tried(visit, step) }
+    }
+  }
+  claim @first_open <= @visits.list.size
+  claim every index in 0..@first_open { @visits.list[index].turns + max_timers <= @turns_tried }
 
 pub fn Search.new(lengths: Lengths, move_limit: MoveLimit) -> Search {
   Search { visits: Visits.new(lengths, move_limit), turns_tried: 0, first_open: 0 }
@@ -36,7 +43,19 @@ fn Search.deepen(edit self) {
   // This goes on into the visits that it adds, to try waiting without a turn.
   var index = @first_open
   while index < @visits.list.size {
+    invariant @first_open <= index <= @visits.list.size and @visits.extends(old @visits, turns)
+    invariant every at, visit in @visits.list {
+      every step: Step {
+        if visit.turns + step.turns() < turns
+            or (at < index and visit.turns + step.turns() == turns) {
+          @visits.has_tried(visit, step)
+        }
+      }
+    }
+
+    spec earlier = @visits
     @visits.try_steps(index, turns)
+    proof stays_tried(earlier, @visits, turns)
     index += 1
   }
 
@@ -72,14 +91,53 @@ proof fn is_example(search: Search, plan: List<Step>, seconds: Int, turns: Int) 
   claim search.can_measure(seconds, turns)
 }
 
+spec fn Search.has_searched(self, plan: [Step]) -> Bool {
+  @is_finished() or turns_in(plan) <= @turns_tried
+}
+
+// For any plan that's been searched, some visit reaches the same position at no greater cost.
+proof fn is_covered(search: Search, plan: [Step]) {
+  require search.has_searched(plan) and moves_in(plan) <= search.visits.move_limit
+  claim if end_of(search.visits.lengths, plan) is some(end) {
+    search.visits.covers(end, turns_in(plan), moves_in(plan))
+  }
+
+  if plan.last() is some(last) {
+    spec front = plan[..plan.size - 1]
+    prove turns_in(plan) == turns_in(front) + last.turns()
+    prove moves_in(plan) == moves_in(front) + last.moves()
+    is_covered(search, front)
+  }
+}
+
 // Returns each duration that has been measured, with the fewest turns that it takes.
 pub fn Search.fewest_turns(self) -> Map<Seconds, Int> {
   // Each duration can be measured in the turns that are given for it.
   claim every seconds, turns in result { @can_measure(seconds, turns) }
 
+  // No solution is missed, and none has fewer turns than are given for its duration.
+  claim every plan: List<Step>, seconds: Seconds {
+    if @is_solution(plan, seconds) and @has_searched(plan) {
+      result.get(seconds) is some(turns) and turns <= turns_in(plan)
+    }
+  } by {
+    is_covered(self, plan)
+  }
+
+  claim every _, turns in result { turns <= @turns_tried }
+
   var fewest = Map<Seconds, Int>()
   for index, visit in @visits.list {
     invariant every seconds, turns in fewest { @can_measure(seconds, turns) }
+    invariant every _, turns in fewest { turns <= @turns_tried }
+    invariant every _, turns in fewest {
+      every later in index..@visits.list.size { turns <= @visits.list[later].turns }
+    }
+
+    invariant every seen in @visits.list[..index] {
+      seen.position.timed == 0
+        or (fewest.get(seen.position.timed) is some(turns) and turns <= seen.turns)
+    }
 
     timed = visit.position.timed
     if timed > 0 and not fewest.has(timed) {

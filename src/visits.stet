@@ -33,6 +33,36 @@ spec fn follows(visit: Visit, before: Visit) -> Bool {
     and visit.moves == before.moves + visit.step.moves()
 }
 
+// Says whether the position has been reached in no more turns and no more moves than these.
+pub spec fn Visits.covers(self, position: Position, turns: Int, moves: Int) -> Bool {
+  any visit in @list {
+    visit.position == position and visit.turns <= turns and visit.moves <= moves
+  }
+}
+
+// Says whether there's nothing left to gain by taking this step from that visit.
+pub spec fn Visits.has_tried(self, before: Visit, step: Step) -> Bool {
+  position = before.position.after(step) else return true
+  moves = before.moves + step.moves()
+  moves > @move_limit or @covers(position, before.turns + step.turns(), moves)
+}
+
+// Says whether this is `earlier`, with visits of exactly `turns` turns added.
+pub spec fn Visits.extends(self, earlier: Visits, turns: Int) -> Bool {
+  @lengths == earlier.lengths
+    and @move_limit == earlier.move_limit
+    and @list.size >= earlier.list.size
+    and (every index in 0..earlier.list.size { @list[index] == earlier.list[index] })
+    and (every index in earlier.list.size..@list.size { @list[index].turns == turns })
+}
+
+pub proof fn stays_tried(earlier: Visits, later: Visits, turns: Int) {
+  require later.extends(earlier, turns)
+  claim every before: Visit, step: Step {
+    if earlier.has_tried(before, step) { later.has_tried(before, step) }
+  }
+}
+
 pub fn Visits.new(lengths: Lengths, move_limit: MoveLimit) -> Visits {
   position = Position.start(lengths)
   no_step = Step { turned: [false; max_timers], starts_timing: false }
@@ -48,16 +78,30 @@ pub fn Visits.new(lengths: Lengths, move_limit: MoveLimit) -> Visits {
 pub fn Visits.try_steps(edit self, index: Size, turns: Int) {
   require index < @list.size
   proved require every visit in @list { visit.turns <= turns }
-  claim every visit in @list { visit.turns <= turns }
-
-  for step in all_steps {
-    if @list[index].turns + step.turns() == turns { @try_step(index, step) }
+  claim @extends(old self, turns)
+  claim every step: Step {
+    if @list[index].turns + step.turns() == turns { @has_tried(@list[index], step) }
   }
+
+  for done, step in all_steps {
+    invariant @extends(old self, turns)
+    invariant every tried in all_steps[..done] {
+      if @list[index].turns + tried.turns() == turns { @has_tried(@list[index], tried) }
+    }
+
+    spec earlier = self
+    if @list[index].turns + step.turns() == turns { @try_step(index, step) }
+    proof stays_tried(earlier, self, turns)
+  }
+
+  prove every step: Step { all_steps.has(step) } by { plans.is_listed(step) }
 }
 
 fn Visits.try_step(edit self, index: Size, step: Step) {
   require index < @list.size
   proved require every visit in @list { visit.turns <= @list[index].turns + step.turns() }
+  claim @extends(old self, @list[index].turns + step.turns())
+  claim @has_tried(@list[index], step)
 
   before = @list[index]
   moves = before.moves + step.moves()
