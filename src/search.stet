@@ -21,6 +21,8 @@ pub type Search {
   claim every index in 0..@first_open { @visits.list[index].turns + max_timers <= @turns_tried }
 
 pub fn Search.new(lengths: Lengths, move_limit: MoveLimit) -> Search {
+  claim result.visits.lengths == lengths and result.visits.move_limit == move_limit
+
   Search { visits: Visits.new(lengths, move_limit), turns_tried: 0, first_open: 0 }
 }
 
@@ -29,6 +31,11 @@ pub fn Search.is_finished(self) -> Bool { @first_open == @visits.list.size }
 
 // Deepens the search until it's finished, has tried `max_turns` or has more than `max_visits`.
 pub fn Search.run(edit self, max_turns: Int?, max_visits: Int?) {
+  claim @visits.lengths == (old @visits).lengths and @visits.move_limit == (old @visits).move_limit
+  claim @is_finished()
+    or (max_turns is some(most_turns) and @turns_tried >= most_turns)
+    or (max_visits is some(most_visits) and @visits.list.size > most_visits)
+
   while not @is_finished() {
     if max_turns is some(limit) and @turns_tried >= limit { return }
     if max_visits is some(limit) and @visits.list.size > limit { return }
@@ -71,6 +78,12 @@ pub spec fn Search.is_solution(self, plan: [Step], seconds: Int) -> Bool {
 
 pub spec fn Search.can_measure(self, seconds: Int, turns: Int) -> Bool {
   any plan: List<Step> { @is_solution(plan, seconds) and turns_in(plan) == turns }
+}
+
+pub spec fn Search.needs_turns(self, seconds: Int, turns: Int) -> Bool {
+  every plan: List<Step> {
+    if @is_solution(plan, seconds) { turns_in(plan) >= turns }
+  }
 }
 
 proof fn visit_measures(search: Search, index: Size) {
@@ -151,14 +164,23 @@ pub fn Search.fewest_turns(self) -> Map<Seconds, Int> {
 
 // Returns one plan or more for each duration whose fewest turns are `turns`.
 pub fn Search.best_plans(self, turns: Int) -> List<(Seconds, List<Step>)> {
+  claim every found in result {
+    @is_solution(found.1, found.0) and turns_in(found.1) == turns
+  }
+
+  // No other solution has fewer turns, however early the search stopped.
+  claim every found in result { @needs_turns(found.0, turns) }
+
   fewest = @fewest_turns()
-  var found = List<(Seconds, List<Step>)>()
+  var best = List<(Seconds, List<Step>)>()
   for index, visit in @visits.list {
     timed = visit.position.timed
     if visit.turns == turns and fewest.get(timed) == turns {
-      found.push((timed, @visits.plan_to(index)))
+      proof is_reached(@visits, index)
+      prove @needs_turns(timed, turns)
+      best.push((timed, @visits.plan_to(index)))
     }
   }
 
-  found
+  best
 }

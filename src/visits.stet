@@ -64,6 +64,8 @@ pub proof fn stays_tried(earlier: Visits, later: Visits, turns: Int) {
 }
 
 pub fn Visits.new(lengths: Lengths, move_limit: MoveLimit) -> Visits {
+  claim result.lengths == lengths and result.move_limit == move_limit
+
   position = Position.start(lengths)
   no_step = Step { turned: [false; max_timers], starts_timing: false }
   Visits {

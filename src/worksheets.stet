@@ -15,8 +15,17 @@ pub type Solved {
   total_seconds: Int,    // including any wait before the timing starts
 }
 
+// Says whether the puzzle has the teacher's timers and limit, and can't be done in fewer turns.
+spec fn is_fairly_graded(search: Search, solved: Solved) -> Bool {
+  solved.puzzle.lengths == search.visits.lengths
+    and solved.puzzle.move_limit == search.visits.move_limit
+    and search.needs_turns(solved.puzzle.target.seconds, solved.turns)
+}
+
 // Returns `count` puzzles, or all that there are, with the easiest first.
 pub fn choose(search: Search, count: Int) -> List<Solved> {
+  claim every solved in result { is_fairly_graded(search, solved) }
+
   var supply = Map<Int, Int>()
   for _, turns in search.fewest_turns() { supply.increment(turns) }
 
@@ -52,6 +61,8 @@ fn share_out(supply: Map<Int, Int>, count: Int) -> Map<Int, Int> {
 // Returns each puzzle that needs this many turns, with its quickest key. Those that turn a timer
 // early come first, then those that are over soonest, and then those that start timing soonest.
 fn most_interesting(search: Search, turns: Int) -> List<Solved> {
+  claim every entry in result { is_fairly_graded(search, entry) }
+
   var solved = search.best_plans(turns).map(((seconds, plan)) => {
     puzzle = Puzzle {
       lengths: copy search.visits.lengths,
@@ -73,6 +84,8 @@ fn most_interesting(search: Search, turns: Int) -> List<Solved> {
 
 // Writes the key, and marks those very words as if a pupil had handed them in.
 fn check(puzzle: Puzzle, turns: Int, plan: [Step]) -> Solved {
+  claim result.puzzle == puzzle and result.turns == turns
+
   key = plans.write_out(puzzle.lengths, plan).map(action => action.written()).join(", ")
   actions = answers.parse(key, puzzle.lengths.size) catch _ { panic("a key can't be read") }
   replay = marking.mark(puzzle, actions)
