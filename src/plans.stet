@@ -12,8 +12,6 @@ pub const all_steps: List<Step> = List.filled_by(16, bits => Step {
   starts_timing: bits >= 8,
 })
 
-pub proof fn is_listed(step: Step) { claim all_steps.has(step) }
-
 pub fn Step.turns(self) -> Int {
   claim 0 <= result <= max_timers
 

@@ -96,12 +96,6 @@ proof fn visit_measures(search: Search, index: Size) {
   claim search.can_measure(visit.position.timed, visit.turns)
 
   is_reached(search.visits, index)
-  is_example(search, plan_of(search.visits.list, index), visit.position.timed, visit.turns)
-}
-
-proof fn is_example(search: Search, plan: List<Step>, seconds: Int, turns: Int) {
-  require search.is_solution(plan, seconds) and turns_in(plan) == turns
-  claim search.can_measure(seconds, turns)
 }
 
 spec fn Search.has_searched(self, plan: [Step]) -> Bool {
@@ -117,6 +111,8 @@ proof fn is_covered(search: Search, plan: [Step]) {
 
   if plan.last() is some(last) {
     spec front = plan[..plan.size - 1]
+
+    // A visit covers the front of the plan, and the last step has been tried from that visit.
     prove turns_in(plan) == turns_in(front) + last.turns()
     prove moves_in(plan) == moves_in(front) + last.moves()
     is_covered(search, front)
@@ -141,8 +137,6 @@ pub fn Search.fewest_turns(self) -> Map<Seconds, Int> {
 
   var fewest = Map<Seconds, Int>()
   for index, visit in @visits.list {
-    invariant every seconds, turns in fewest { @can_measure(seconds, turns) }
-    invariant every _, turns in fewest { turns <= @turns_tried }
     invariant every _, turns in fewest {
       every later in index..@visits.list.size { turns <= @visits.list[later].turns }
     }

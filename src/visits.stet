@@ -56,6 +56,7 @@ pub spec fn Visits.extends(self, earlier: Visits, turns: Int) -> Bool {
     and (every index in earlier.list.size..@list.size { @list[index].turns == turns })
 }
 
+// Adding visits never undoes the trying of a step.
 pub proof fn stays_tried(earlier: Visits, later: Visits, turns: Int) {
   require later.extends(earlier, turns)
   claim every before: Visit, step: Step {
@@ -91,12 +92,10 @@ pub fn Visits.try_steps(edit self, index: Size, turns: Int) {
       if @list[index].turns + tried.turns() == turns { @has_tried(@list[index], tried) }
     }
 
-    spec earlier = self
     if @list[index].turns + step.turns() == turns { @try_step(index, step) }
-    proof stays_tried(earlier, self, turns)
   }
 
-  prove every step: Step { all_steps.has(step) } by { plans.is_listed(step) }
+  prove every step: Step { all_steps.has(step) }
 }
 
 fn Visits.try_step(edit self, index: Size, step: Step) {
