@@ -39,35 +39,34 @@ pub fn parse(text: Str, timer_count: Int) -> List<Action> {
   require 1 <= timer_count <= sand.max_timers
 
   words = split_words(text)
-  var actions = List<Action>(), at = 0, has_started = false
+  var actions = List<Action>(), has_started = false
+  var at = words.find_where(word => not word.is_filler()) else words.size
   while at < words.size {
     verb = words[at]
     if actions.last() is some(:stop) { fail verb.unreadable("nothing can come after stop") }
 
     rest = words[at + 1..]
-    operands = rest[..rest.find_where(word => word.is_verb()) else rest.size]
-    action = parse_action(verb, operands, timer_count)
+    phrase = rest[..rest.find_where(word => word.is_verb()) else rest.size]
+    action = parse_action(verb, phrase, timer_count)
     if action is :start {
       if has_started { fail verb.unreadable("the timing has already been started") }
       has_started = true
     }
 
     actions.push(action)
-    at += 1 + operands.size
+    at += 1 + phrase.size
   }
 
   actions
 }
 
-// Leaves out comments, the numbers of steps, punctuation and filler words.
+// Leaves out comments, the numbers of steps and punctuation.
 fn split_words(text: Str) -> List<Word> {
   var words = List<Word>()
   for index, line in text.trim_prefix("\u{feff}").lines() {
     (before_comment, _) = line.cut('#')
     for word in without_step_number(before_comment).lower_ascii().split_in(separators) {
-      if not word.is_empty() and not filler_words.any(filler => filler == word) {
-        words.push(Word { text: word, line_number: index + 1 })
-      }
+      if not word.is_empty() { words.push(Word { text: word, line_number: index + 1 }) }
     }
   }
 
@@ -87,11 +86,14 @@ fn without_step_number(line: Str) -> Str {
 
 fn Word.is_verb(self) -> Bool { @text is "turn" | "flip" | "wait" | "start" | "stop" }
 
+fn Word.is_filler(self) -> Bool { filler_words.has(@text) }
+
 fn Word.unreadable(self, reason: Str) -> Unreadable {
   Unreadable { line_number: @line_number, reason }
 }
 
-fn parse_action(verb: Word, operands: [Word], timer_count: Int) -> Action {
+fn parse_action(verb: Word, phrase: [Word], timer_count: Int) -> Action {
+  operands = phrase.filter(word => not word.is_filler())
   match verb.text {
     "turn" | "flip" => {
       if operands.is_empty() {
@@ -104,7 +106,7 @@ fn parse_action(verb: Word, operands: [Word], timer_count: Int) -> Action {
     }
     "wait" => {
       expect_no_more(operands, after: 1)
-      if operands.first() is some(word) { parse_wait(word, timer_count) } else { :wait }
+      if operands.first() is some(word) { parse_wait(word, phrase, timer_count) } else { :wait }
     }
     "start" | "stop" => {
       expect_no_more(operands, after: 0)
@@ -122,14 +124,19 @@ fn not_a_verb(word: Word) -> Unreadable {
   word.unreadable("expected turn, wait, start or stop, but found \"{word.text}\"")
 }
 
-fn parse_wait(word: Word, timer_count: Int) -> Action {
+fn parse_wait(word: Word, phrase: [Word], timer_count: Int) -> Action {
   if word.text.bytes.first() is not some('0'..='9') {
     return :wait_for(parse_timer(word, timer_count))
   }
 
-  // A time needs its colon, since "wait for 4" might mean the four-minute timer.
-  if word.text.has(':') and times.parse(word.text) is some(time) { return :wait_time(time) }
-  fail word.unreadable("wait for a timer or a time, as in: wait for A, or: wait 4:00")
+  // "wait for 4" and "wait for the 4:00 timer" may name a timer, and "wait until 4:00" a time on
+  // the clock. To take any of them as a length of time could fail a valid answer.
+  is_length = word.text.has(':')
+    and phrase.all(other => not other.is_filler() or other.text is "for" | "and" | "then")
+  if is_length and times.parse(word.text) is some(time) { return :wait_time(time) }
+  fail word.unreadable(
+    "wait for a timer's letter or a length of time, as in: wait for A, or: wait 4:00"
+  )
 }
 
 fn parse_timers(word: Word, timer_count: Int) -> List<Timer> {

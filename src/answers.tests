@@ -18,6 +18,7 @@ test "reads an answer as a pupil might write it" {
     + " 10. wait for 4:00; STOP timing"
   expect tidied(text) == "turn A B, wait for A, start, turn A B, wait 4:00, stop"
   expect tidied("wait for B to run out") == "wait for B"
+  expect tidied("Then wait for 4:00 and then stop") == "wait 4:00, stop"
   expect tidied("turn all", 3) == "turn A B C"
   expect tidied("# I give up\n") == ""
 }
@@ -36,6 +37,8 @@ test "says which line it can't read, and why" {
 
 test "doesn't guess what a number means" {
   expect complaint(each("wait for 4", "wait 2.30", "wait 2:3", "wait 0:00")) != "none"
+  expect complaint(each("wait until 7:00", "wait for the 7:00 timer", "wait for 7:00 to run out"))
+    != "none"
   expect complaint("turn A, wait\n2.30") != "none"
 }
 
