@@ -22,3 +22,15 @@
 ## Other rules
 - Every timer begins with all its sand in the bottom bulb, so setting it going costs a turn.
 - Turning takes no time, and a timer can't be paused on its side.
+- No timer or duration is longer than 999999:59, so that sums can't overflow. The list leaves out
+  longer durations without saying so.
+- Waiting for a timer that's already empty takes no time. A plain `wait` with nothing running is wrong.
+- Every turn that's written counts, even one that's undone at once or comes after the last wait.
+- An answer that could be misread is refused as unreadable, and isn't marked wrong. That covers
+  `wait for 4`, `wait until 7:00`, a second `start` and any step after `stop`.
+- The grades are Warm-up (1 or 2 turns), Steady (3 or 4), Tricky (5 or 6) and Fiendish (7 or more).
+- A worksheet spreads its puzzles evenly over the numbers of turns, and always has one of the
+  hardest. It prefers those whose key turns a running timer, and then the quickest. A timer's own
+  length is only set when nothing else is left.
+- If there are fewer puzzles than were asked for, the sheet has them all, a note on standard error
+  says so, and the exit code is 0.

@@ -1,3 +1,5 @@
+import sim
+import tasks
 import ./helpers { fewest_turns_by_model, in_seconds }
 
 fn sheet(lengths: [Int], move_limit: Int, count: Size) -> List<Solved> {
@@ -46,4 +48,20 @@ test "a sheet of every puzzle has the model's durations and turns" (
   puzzles = sheet(lengths, move_limit, 1000)
   expect puzzles.map(solved => (solved.turns, Int(solved.puzzle.target.seconds)))
     == expected.sorted()
+}
+
+// Checks the plan of turning a 4-second timer twice, as the key to a puzzle.
+fn passes_check(target: Int, move_limit: Int, turns: Int) -> Bool {
+  puzzle = Puzzle { lengths: in_seconds([4]), move_limit, target: Time { seconds: target } }
+  plan = [true, false].map(starts_timing => Step { turned: [true, false, false], starts_timing })
+  _ = tasks.isolated(() => check(puzzle, turns, plan)) catch _ { return false }
+  true
+}
+
+test "a key with the wrong time, moves or turns is never let through" {
+  sim.allow_panics(3)
+  expect passes_check(target: 8, move_limit: 2, turns: 2)
+  expect not passes_check(target: 9, move_limit: 2, turns: 2)
+  expect not passes_check(target: 8, move_limit: 1, turns: 2)
+  expect not passes_check(target: 8, move_limit: 2, turns: 1)
 }
