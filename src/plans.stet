@@ -19,6 +19,9 @@ pub fn Step.turns(self) -> Int {
 }
 
 pub fn Step.moves(self) -> Int {
+  // However many timers are turned, it's one move, and waiting is free.
+  claim result == if @turned[0] or @turned[1] or @turned[2] { 1 } else { 0 }
+
   if @turns() > 0 { 1 } else { 0 }
 }
 
@@ -26,6 +29,9 @@ pub fn Step.moves(self) -> Int {
 pub data Position { sand: Sand, timed: Seconds }
 
 pub fn Position.start(lengths: Lengths) -> Position {
+  claim result.timed == 0 and every glass in result.sand.glasses { glass.top == 0 }
+  claim every timer, length in lengths { result.sand.glasses[timer].bottom == length.seconds }
+
   Position { sand: Sand.at_rest(lengths), timed: 0 }
 }
 
