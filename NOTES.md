@@ -1,12 +1,7 @@
 # Notes
 
 ## Open questions about the spec
-- **Is a move the same as a turn?** SPEC.md limits *moves* and counts *turns*. Here a turn is one
-  timer turned over, and a move is one moment at which any number of timers are turned. Waiting is
-  free. Of the readings that we could see, this one rejects the fewest answers.
-- **Does the timing have to begin with the first turn?** Here it may also begin later, when a timer
-  runs out, so 4:00 and 7:00 can measure 3:00. A teacher who wants it to begin at once will find some
-  puzzles graded easier than they expect.
+None.
 
 ## Rules that must always hold
 1. Every puzzle on my worksheet can be solved within the move limit, and its key is such a solution.
@@ -20,6 +15,8 @@
    rate, and none is lost.
 
 ## Other rules
+- A turn is one timer turned over, and a move is all the turns at one moment. Waiting is free.
+- The timing may start later than the first turn, so 4:00 and 7:00 can measure 3:00.
 - Every timer begins with all its sand in the bottom bulb, so setting it going costs a turn.
 - Turning takes no time, and a timer can't be paused on its side.
 - No timer or duration is longer than 999999:59, so that sums can't overflow. The list leaves out
