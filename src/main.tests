@@ -12,6 +12,13 @@ fn last_line(result: CommandResult) -> (Int, Text) {
   (result.exit_code, result.stdout.lines().last() else "")
 }
 
+// Expects no mark, and a message that gives the line and shows how to write a wait.
+fn expect_refusal(result: CommandResult, line_number: Int) {
+  expect (result.exit_code, result.stdout) == (2, "")
+  expect result.stderr.starts_with("sandtimer: line {line_number} of the answer: ")
+  expect result.stderr.contains("wait for A")
+}
+
 test "explore lists each duration under its fewest turns" with scenarios {
   with_tool(() => {
     expect run_command("explore 4 7 --moves 4") == CommandResult {
@@ -149,6 +156,23 @@ test "an answer that can't be read isn't marked" with scenarios {
 
     expect run_command("{mark_nine} --answer x")
       == CommandResult { exit_code: 2, stderr: "sandtimer: \"x\": no such file or folder\n" }
+  })
+}
+
+test "a timer running out isn't taken for a turn" with scenarios {
+  story = """
+    Turn A and B.
+    A runs out. Turn A.
+    B runs out. Turn B.
+    A runs out. Turn B.
+    B runs out.
+    """
+  with_tool(() => {
+    expect_refusal(run_command(mark_nine, input: story), line_number: 2)
+    expect_refusal(
+      run_command("mark 4 7 --moves 2 --target 4", input: "turn A until B runs out, wait\n"),
+      line_number: 1,
+    )
   })
 }
 
