@@ -51,3 +51,64 @@ test "reads back what it writes" (action: Action) {
 }
 
 test "no text makes it panic" (text: Text) { _ = complaint(text) }
+
+// Something that a pupil might write, and what they'd mean by it.
+type Sentence {
+  text: Text,
+  meaning: List<Action>,
+  is_plain: Bool,  // whether it has to be read. Any other may be refused
+}
+
+// A way to speak of a timer.
+type Name { text: Text, timer: Timer }
+
+const timer_names: List<Name> = [
+  Name { text: "A", timer: 0 },
+  Name { text: "timer A", timer: 0 },
+  Name { text: "the A timer", timer: 0 },
+  Name { text: "b", timer: 1 },
+  Name { text: "the timer B", timer: 1 },
+  Name { text: "B timer", timer: 1 },
+]
+
+fn plain(text: Str, meaning: [Action]) -> Sentence { Sentence { text, meaning, is_plain: true } }
+
+fn loose(text: Str, meaning: [Action]) -> Sentence { Sentence { text, meaning, is_plain: false } }
+
+fn sentences() -> List<Sentence> {
+  var all: List<Sentence> = [plain("", []), plain("Then turn both over", [:turn([0, 1])])]
+  for name in timer_names {
+    turn = Action.turn([name.timer])
+    wait = Action.wait_for(name.timer)
+    all.append([
+      plain("Turn {name.text}", [turn]),
+      plain("Flip {name.text} over and wait until B runs out", [turn, :wait_for(1)]),
+      plain("Wait for {name.text}", [wait]),
+      plain("Wait for {name.text} to run out", [wait]),
+      plain("Wait. Then {name.text} runs out", [wait]),
+      loose("Then {name.text} runs out", [wait]),
+      loose("Until {name.text} runs out, wait", [wait]),
+      loose("Run {name.text}", [turn]),
+      loose("Turn A until {name.text}", [:turn([0]), wait]),
+      loose("Flip B for {name.text} to run out", [:turn([1]), wait]),
+      loose("Turn {name.text} until the timer runs out", [turn, wait]),
+    ])
+  }
+
+  all
+}
+
+test "an answer is read as the pupil meant it, or else refused at a line that isn't plain" {
+  all = sentences()
+  for first in all {
+    for second in all {
+      text = "{first.text}.\n{second.text}."
+      actions = parse(text, 2) catch e {
+        expect not [first, second][e.line_number - 1].is_plain
+        continue
+      }
+
+      expect (text, actions) == (text, first.meaning + second.meaning)
+    }
+  }
+}
