@@ -13,6 +13,8 @@ None.
    any moment but the start or when a timer runs out.
 6. The replay shows the sand as it would really be: a turn swaps the bulbs, it falls at a steady
    rate, and none is lost.
+7. The replay never shows a timer being turned, or waited for, that the pupil didn't ask for.
+8. An answer that could be misread is refused, and is marked neither right nor wrong.
 
 ## Other rules
 - A turn is one timer turned over, and a move is all the turns at one moment. Waiting is free.
@@ -23,8 +25,8 @@ None.
   longer durations without saying so.
 - Waiting for a timer that's already empty takes no time. A plain `wait` with nothing running is wrong.
 - Every turn that's written counts, even one that's undone at once or comes after the last wait.
-- An answer that could be misread is refused as unreadable, and isn't marked wrong. That covers
-  `wait for 4`, `wait until 7:00`, a second `start` and any step after `stop`.
+- Besides the wording that README.md lists, rule 8 covers `wait for 4`, `wait until 7:00`, a second
+  `start` and any step after `stop`.
 - The grades are Warm-up (1 or 2 turns), Steady (3 or 4), Tricky (5 or 6) and Fiendish (7 or more).
 - A worksheet spreads its puzzles evenly over the numbers of turns, and always has one of the
   hardest. It prefers those whose key turns a running timer, and then the quickest. A timer's own

@@ -58,7 +58,10 @@ A sheet has ten puzzles of up to seven turns, graded from Warm-up to Fiendish. `
 | `wait 3:00` | Wait that long. A timer has to run out just then. |
 | `start`, `stop` | Start and stop timing. Left out, they're the answer's beginning and end. |
 
-Capitals, commas, numbered lines, `# comments` and words such as "and", "then" and "until" are fine.
+Capitals, commas, numbered lines, `# comments` and words such as "and", "then" and "the" are fine.
+Wording that could be misread is refused, with its line, and the answer isn't marked:
+- "until", "run", "runs" and "out" can only be part of a wait. `wait until A runs out` is fine, but
+  `turn A until B runs out` and `Turn B. A runs out.` are refused. Write `wait for A`.
 
 The exit code is 0 for success, 1 for a wrong answer, 2 for bad options or an answer that can't be
 read, 3 if output was lost, and 4 if `explore` stopped because its search grew large.
@@ -83,4 +86,5 @@ printed. The program stops unless it's correct, in the stated turns.
 
 **Only tested:** reading times and answers, which puzzles are picked, and the printed pages. The
 replay is compared with a grain-by-grain model on random answers, and the search and the worksheets
-with a model that tries every solution.
+with a model that tries every solution. Pairs of sample sentences are checked to be read as they were
+meant, or else refused.

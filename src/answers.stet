@@ -39,6 +39,8 @@ pub fn parse(text: Str, timer_count: Int) -> List<Action> {
   require 1 <= timer_count <= sand.max_timers
 
   words = split_words(text)
+  expect_clear_wording(words)
+
   var actions = List<Action>(), has_started = false
   var at = words.find_where(word => not word.is_filler()) else words.size
   while at < words.size {
@@ -84,9 +86,22 @@ fn without_step_number(line: Str) -> Str {
   line
 }
 
+// Fails at the first word whose meaning would be lost when the filler words are left out.
+fn expect_clear_wording(words: [Word]) {
+  var is_in_wait = false
+  for word in words {
+    if word.is_verb() { is_in_wait = word.text == "wait" }
+    if word.belongs_to_wait() and not is_in_wait {
+      fail word.unreadable("\"{word.text}\" can only be part of a wait, as in: wait for A")
+    }
+  }
+}
+
 fn Word.is_verb(self) -> Bool { @text is "turn" | "flip" | "wait" | "start" | "stop" }
 
 fn Word.is_filler(self) -> Bool { filler_words.has(@text) }
+
+fn Word.belongs_to_wait(self) -> Bool { @text is "until" | "run" | "runs" | "out" }
 
 fn Word.unreadable(self, reason: Str) -> Unreadable {
   Unreadable { line_number: @line_number, reason }

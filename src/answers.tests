@@ -42,6 +42,14 @@ test "doesn't guess what a number means" {
   expect complaint("turn A, wait\n2.30") != "none"
 }
 
+test "a wait's words are refused in any other step, and before the first" {
+  word = each("until", "run", "runs", "OUT")
+  before = each("", "A", "turn A", "flip", "wait, turn B", "wait for A, start", "wait, stop")
+  expect complaint("{before}\n{word}\nout, wait")
+    == "2: \"{word.lower_ascii()}\" can only be part of a wait, as in: wait for A"
+  expect tidied("turn A  # {word}\nwait\n{word} B") == "turn A, wait for B"
+}
+
 test "reads back what it writes" (action: Action) {
   if action is :turn([]) {
     expect parse(action.written(), 3) fails Unreadable { .. }
