@@ -176,6 +176,61 @@ test "a timer running out isn't taken for a turn" with scenarios {
   })
 }
 
+test "the words \"a timer\" aren't taken for timer A" with scenarios {
+  (arguments, input, line_number) = each(
+    ("mark 7 4 --moves 1 --target 7", "turn A B, wait for a timer to run out\n", 1),
+    ("mark 7 4 --moves 1 --target 4", "turn A B, wait for a timer to run out\n", 1),
+    ("mark 7 4 --moves 1 --target 4", "# Ada\n1. Turn both\n2. WAIT UNTIL A TIMER RUNS OUT\n", 3),
+    ("mark 4 7 --moves 1 --target 4", "start\nturn a timer over\nwait\n", 2),
+  )
+  with_tool(() => expect_refusal(run_command(arguments, input: input), line_number))
+}
+
+test "mark reads English that leaves no doubt" with scenarios {
+  late_start = """
+    Turn timer A, timer B.  # a timer runs out soon
+    Wait until B runs out, then start timing.
+    Wait for the A timer to run out.
+    """
+  twice = "Turn the A timer over\nwait until timer A\nruns out\nflip a, wait for a, stop\n"
+  with_tool(() => {
+    expect run_command("mark 7 4 --moves 1 --target 3", input: late_start) == CommandResult {
+      stdout: """
+        Measure 3:00.
+        Timers: A = 7:00, B = 4:00. At most 1 move.
+
+        Step  Action      Clock  Timed  A top  A bottom  B top  B bottom
+                           0:00      -   0:00      7:00   0:00      4:00
+           1  turn A B     0:00      -   7:00      0:00   4:00      0:00
+           2  wait for B   4:00      -   3:00      4:00   0:00      4:00
+           3  start        4:00   0:00   3:00      4:00   0:00      4:00
+           4  wait for A   7:00   3:00   0:00      7:00   0:00      4:00
+
+        Correct: 3:00 in 2 turns and 1 move.
+
+        """,
+    }
+
+    expect run_command("mark 4 7 --moves 2 --target 8", input: twice) == CommandResult {
+      stdout: """
+        Measure 8:00.
+        Timers: A = 4:00, B = 7:00. At most 2 moves.
+
+        Step  Action      Clock  Timed  A top  A bottom  B top  B bottom
+                           0:00   0:00   0:00      4:00   0:00      7:00
+           1  turn A       0:00   0:00   4:00      0:00   0:00      7:00
+           2  wait for A   4:00   4:00   0:00      4:00   0:00      7:00
+           3  turn A       4:00   4:00   4:00      0:00   0:00      7:00
+           4  wait for A   8:00   8:00   0:00      4:00   0:00      7:00
+           5  stop         8:00   8:00   0:00      4:00   0:00      7:00
+
+        Correct: 8:00 in 2 turns and 2 moves.
+
+        """,
+    }
+  })
+}
+
 test "refuses bad timers, limits and targets" with scenarios {
   arguments = each(
     "explore 4 7",
