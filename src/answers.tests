@@ -63,8 +63,8 @@ test "no text makes it panic" (text: Text) { _ = complaint(text) }
 // Something that a pupil might write, and what they'd mean by it.
 type Sentence {
   text: Text,
-  meaning: List<Action>,
-  is_plain: Bool,  // whether it has to be read. Any other may be refused
+  meaning: List<Action>?,  // none if nobody could tell
+  is_plain: Bool,          // whether it has to be read. Any other may be refused
 }
 
 // A way to speak of a timer.
@@ -79,9 +79,21 @@ const timer_names: List<Name> = [
   Name { text: "B timer", timer: 1 },
 ]
 
-fn plain(text: Str, meaning: [Action]) -> Sentence { Sentence { text, meaning, is_plain: true } }
+// These don't say which timer.
+const vague_names: List<Text> = ["a timer", "A TIMER", "one timer", "either timer"]
 
-fn loose(text: Str, meaning: [Action]) -> Sentence { Sentence { text, meaning, is_plain: false } }
+fn plain(text: Str, take meaning: List<Action>) -> Sentence {
+  Sentence { text, meaning, is_plain: true }
+}
+
+fn loose(text: Str, take meaning: List<Action>?) -> Sentence {
+  Sentence { text, meaning, is_plain: false }
+}
+
+// Returns what the two mean together.
+fn Sentence.followed_by(self, next: Sentence) -> List<Action>? {
+  (try @meaning) + (try next.meaning)
+}
 
 fn sentences() -> List<Sentence> {
   var all: List<Sentence> = [plain("", []), plain("Then turn both over", [:turn([0, 1])])]
@@ -103,6 +115,17 @@ fn sentences() -> List<Sentence> {
     ])
   }
 
+  for name in vague_names {
+    all.append([
+      loose("Turn {name} over", none),
+      loose("Flip B and {name}", none),
+      loose("Wait for {name}", [:wait]),
+      loose("Wait until {name} runs out", [:wait]),
+      loose("Wait. {name} runs out", [:wait]),
+      loose("{name} runs out", [:wait]),
+    ])
+  }
+
   all
 }
 
@@ -116,7 +139,7 @@ test "an answer is read as the pupil meant it, or else refused at a line that is
         continue
       }
 
-      expect (text, actions) == (text, first.meaning + second.meaning)
+      expect (text, some(actions)) == (text, first.followed_by(second))
     }
   }
 }
