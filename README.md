@@ -62,6 +62,9 @@ Capitals, commas, numbered lines, `# comments` and words such as "and", "then" a
 Wording that could be misread is refused, with its line, and the answer isn't marked:
 - "until", "run", "runs" and "out" can only be part of a wait. `wait until A runs out` is fine, but
   `turn A until B runs out` and `Turn B. A runs out.` are refused. Write `wait for A`.
+- "a timer", in capitals or not, is refused unless "the" or "timer" comes just before it. So
+  `turn the A timer` and `turn timer A, timer B` are fine, but `wait for a timer to run out` isn't.
+  Write `wait for A`, or `wait` for whichever runs out next.
 
 The exit code is 0 for success, 1 for a wrong answer, 2 for bad options or an answer that can't be
 read, 3 if output was lost, and 4 if `explore` stopped because its search grew large.

@@ -89,12 +89,25 @@ fn without_step_number(line: Str) -> Str {
 // Fails at the first word whose meaning would be lost when the filler words are left out.
 fn expect_clear_wording(words: [Word]) {
   var is_in_wait = false
-  for word in words {
+  for at, word in words {
     if word.is_verb() { is_in_wait = word.text == "wait" }
     if word.belongs_to_wait() and not is_in_wait {
       fail word.unreadable("\"{word.text}\" can only be part of a wait, as in: wait for A")
     }
+
+    if could_mean_any_timer(words, at) {
+      fail word.unreadable(
+        "\"a timer\" could mean any timer. Give just its letter, as in: turn A, or: wait for A"
+      )
+    }
   }
+}
+
+// The "a" of "a timer" may not be a letter, but in "the A timer" and "timer A, timer B" it is.
+fn could_mean_any_timer(words: [Word], at: Int) -> Bool {
+  words[at].text == "a"
+    and words.get(at + 1)?.text is some("timer")
+    and words.get(at - 1)?.text is not some("the" | "timer")
 }
 
 fn Word.is_verb(self) -> Bool { @text is "turn" | "flip" | "wait" | "start" | "stop" }

@@ -50,6 +50,25 @@ test "a wait's words are refused in any other step, and before the first" {
   expect tidied("turn A  # {word}\nwait\n{word} B") == "turn A, wait for B"
 }
 
+test "\"a timer\" is refused wherever it stands, at the line of its \"a\"" {
+  before = each("", "turn", "turn B and", "wait for", "start", "stop", "wait for  # the")
+  words = each("a timer", "A TIMER", "A, timer B", "a  # which?\n\n3. timer")
+  expect complaint("{before}\n{words}")
+    == "2: \"a timer\" could mean any timer. Give just its letter, as in: turn A, or: wait for A"
+  expect complaint("a timer").starts_with("1: \"a timer\"")
+}
+
+test "\"a timer\" is read after \"the\" or \"timer\"" {
+  expect tidied(each("turn the A timer", "turn THE\na timer")) == "turn A"
+  expect tidied(each("turn timer A, timer B", "turn A and timer B")) == "turn A B"
+}
+
+test "of several unclear wordings, the first is the one reported" {
+  expect complaint("turn a\ntimer until B runs out").starts_with("1: \"a timer\"")
+  expect complaint("turn B until\na timer runs out").starts_with("1: \"until\"")
+  expect complaint("turn B\nwhen A\nruns out").starts_with("3: \"runs\"")
+}
+
 test "reads back what it writes" (action: Action) {
   if action is :turn([]) {
     expect parse(action.written(), 3) fails Unreadable { .. }
