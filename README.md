@@ -59,7 +59,7 @@ A sheet has ten puzzles of up to seven turns, graded from Warm-up to Fiendish. `
 | `start`, `stop` | Start and stop timing. Left out, they're the answer's beginning and end. |
 
 Capitals, commas, numbered lines, `# comments` and words such as "and", "then" and "the" are fine.
-Wording that could be misread is refused, with its line, and the answer isn't marked:
+Two kinds of wording could be misread, so the answer is refused, with the line, and isn't marked:
 - "until", "run", "runs" and "out" can only be part of a wait. `wait until A runs out` is fine, but
   `turn A until B runs out` and `Turn B. A runs out.` are refused. Write `wait for A`.
 - "a timer", in capitals or not, is refused unless "the" or "timer" comes just before it. So
