@@ -93,6 +93,35 @@ pub fn mark(puzzle: Puzzle, actions: [Action]) -> Replay {
   Replay { start, scenes, verdict: judge(puzzle, scene) }
 }
 
+// What a pupil must never see in a replay, whatever rules.stet may say.
+pub proof fn shows_nothing_impossible(puzzle: Puzzle, actions: [Action], index: Size) {
+  spec replay = mark(puzzle, actions)
+
+  require index < replay.scenes.size
+
+  spec before = if index == 0 { replay.start } else { replay.scenes[index - 1] }
+  spec after = replay.scenes[index]
+
+  // No sand is made or lost.
+  claim every timer, length in puzzle.lengths {
+    after.sand.glasses[timer].top + after.sand.glasses[timer].bottom == length.seconds
+  }
+
+  // Time passes only in a wait, and only up to a moment when a timer runs out.
+  claim after.clock == before.clock
+    or (actions[index] is :wait | :wait_for(_) | :wait_time(_)
+      and any glass in before.sand.glasses { 0 < glass.top == after.clock - before.clock })
+
+  // Unless this step says to turn it, each timer runs on at one second's sand a second.
+  claim every timer, glass in before.sand.glasses {
+    (actions[index] is :turn(timers) and timers.has(timer))
+      or after.sand.glasses[timer].top == max(glass.top - (after.clock - before.clock), 0)
+  }
+
+  prove actions[..index + 1] == actions[..index] + [actions[index]]
+  rules.keeps_its_sand(puzzle.lengths, actions[..index + 1])
+}
+
 fn judge(puzzle: Puzzle, end: Scene) -> Verdict {
   if end.timed() != puzzle.target.seconds { return :wrong_time }
   if end.moves > puzzle.move_limit { :too_many_moves } else { :correct }

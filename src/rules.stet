@@ -135,6 +135,14 @@ pub proof fn counts_every_turn(lengths: Lengths, answer: [Action]) {
   claim if played(lengths, answer) is some(end) { end.turns == turns_written(answer) }
 }
 
+pub proof fn keeps_its_sand(lengths: Lengths, answer: [Action]) {
+  claim if played(lengths, answer) is some(end) {
+    every timer, glass in end.sand.glasses {
+      glass.top + glass.bottom == unused(lengths, timer).bottom
+    }
+  }
+}
+
 // No later step makes up for one that isn't allowed.
 pub proof fn stays_foul(lengths: Lengths, answer: [Action], count: Size) {
   require count <= answer.size and played(lengths, answer[..count]) is none
