@@ -1,7 +1,10 @@
 // Finds the fewest turns for each duration, by trying all plans of one turn, then of two, and so
 // on.
+import ./answers { Action }
+import ./coverage { plan_for, plan_is_as_good }
 import ./marking { MoveLimit }
 import ./plans { Step, end_of, moves_in, solves, turns_in }
+import ./rules { measures, turns_written }
 import ./sand { Lengths, max_timers }
 import ./times { Seconds }
 import ./visits { Visits, is_reached, plan_of, stays_tried }
@@ -80,10 +83,18 @@ pub spec fn Search.can_measure(self, seconds: Int, turns: Int) -> Bool {
   any plan: List<Step> { @is_solution(plan, seconds) and turns_in(plan) == turns }
 }
 
+pub spec fn Search.is_answer(self, answer: [Action], seconds: Int) -> Bool {
+  measures(answer, @visits.lengths, @visits.move_limit, seconds)
+}
+
+// Says whether neither a plan nor a written answer can measure this duration in fewer turns.
 pub spec fn Search.needs_turns(self, seconds: Int, turns: Int) -> Bool {
-  every plan: List<Step> {
+  (every plan: List<Step> {
     if @is_solution(plan, seconds) { turns_in(plan) >= turns }
-  }
+  })
+    and (every answer: List<Action> {
+      if @is_answer(answer, seconds) { turns_written(answer) >= turns }
+    })
 }
 
 proof fn visit_measures(search: Search, index: Size) {
@@ -119,6 +130,18 @@ proof fn is_covered(search: Search, plan: [Step]) {
   }
 }
 
+// For any written answer that's been searched, some visit measures the same in no more turns.
+proof fn answer_is_covered(search: Search, answer: [Action], seconds: Seconds) {
+  require search.is_answer(answer, seconds)
+  require search.is_finished() or turns_written(answer) <= search.turns_tried
+  claim any visit in search.visits.list {
+    visit.position.timed == seconds and visit.turns <= turns_written(answer)
+  }
+
+  plan_is_as_good(answer, search.visits.lengths, search.visits.move_limit, seconds)
+  is_covered(search, plan_for(search.visits.lengths, answer))
+}
+
 // Returns each duration that has been measured, with the fewest turns that it takes.
 pub fn Search.fewest_turns(self) -> Map<Seconds, Int> {
   // Each duration can be measured in the turns that are given for it.
@@ -131,6 +154,15 @@ pub fn Search.fewest_turns(self) -> Map<Seconds, Int> {
     }
   } by {
     is_covered(self, plan)
+  }
+
+  // The same goes for every answer that a pupil could write.
+  claim every answer: List<Action>, seconds: Seconds {
+    if @is_answer(answer, seconds) and (@is_finished() or turns_written(answer) <= @turns_tried) {
+      result.get(seconds) is some(turns) and turns <= turns_written(answer)
+    }
+  } by {
+    answer_is_covered(self, answer, seconds)
   }
 
   claim every _, turns in result { turns <= @turns_tried }
