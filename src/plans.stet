@@ -1,6 +1,7 @@
 // A plan is a solution in the form that the search works with: a list of steps, each of which runs
 // from one moment when timers may be turned to the next.
 import ./answers { Action }
+import ./rules { measures, played, turns_written }
 import ./sand { Lengths, Sand, Timer, max_timers }
 import ./times { Seconds }
 
@@ -93,31 +94,95 @@ pub spec fn solves(plan: [Step], lengths: Lengths, move_limit: Int, seconds: Int
     and moves_in(plan) <= move_limit
 }
 
+// Says whether an answer ends where a plan does, just after a wait, in the same turns and moves.
+spec fn is_retold(lengths: Lengths, plan: [Step], answer: [Action]) -> Bool {
+  position = end_of(lengths, plan) else return true
+  played(lengths, answer) is some(state)
+    and state.sand == position.sand
+    and (position.timed == 0 or state.timed() == position.timed)
+    and state.turns == turns_in(plan)
+    and state.moves.size == moves_in(plan)
+    and not state.moves.has(state.clock)
+}
+
 // Puts a plan in the words that a pupil would use.
 pub fn write_out(lengths: Lengths, plan: [Step]) -> List<Action> {
-  var actions = List<Action>(), current = Sand.at_rest(lengths)
-  for step in plan {
-    if step.starts_timing { actions.push(:start) }
+  // A plan that solves a puzzle becomes a valid answer to it, with just as many turns.
+  claim if end_of(lengths, plan) is some(end) and end.timed > 0 {
+    measures(result, lengths, moves_in(plan), end.timed) and turns_written(result) == turns_in(plan)
+  } by {
+    rules.counts_every_turn(lengths, result)
+  }
 
-    var turned = List<Timer>()
-    for timer in 0..max_timers {
-      if step.turned[timer] {
-        turned.push(timer)
-        current.turn(timer)
-      }
+  var actions = List<Action>(), current = Sand.at_rest(lengths)
+  for done, step in plan {
+    invariant is_retold(lengths, plan[..done], actions)
+    invariant if end_of(lengths, plan[..done]) is some(position) { current == position.sand }
+
+    spec at_first = played(lengths, actions)
+    if step.starts_timing { actions.push(:start) }
+    spec once_started = played(lengths, actions)
+    prove if at_first is some(state) {
+      once_started == if step.starts_timing { state.after(:start) } else { state }
     }
 
+    spec unturned = current
+    turned = step.timers()
+    for timer in 0..max_timers {
+      if step.turned[timer] { current.turn(timer) }
+    }
+
+    prove current == rules.flipped(unturned, turned)
+
+    spec named = turned
     if not turned.is_empty() { actions.push(:turn(turned)) }
+    spec once_turned = played(lengths, actions)
+    prove if once_started is some(state) { once_turned == state.after_turning(named) }
 
     before = current
     waited = current.wait() else panic("every step of a plan leaves a timer running")
     ran_out = before.glasses.find_where(glass => glass.top == waited)
       else panic("a wait ends when a timer runs out")
+    prove current == rules.drained(before, waited)
 
-    // Of two waits in a row, only the second needs saying.
-    if actions.last() is some(:wait_for(_)) { actions.pop() }
-    actions.push(:wait_for(ran_out))
+    add_wait(edit actions, ran_out)
+    prove if once_turned is some(state) and state.sand == before {
+      played(lengths, actions) == state.after_waiting(waited)
+    }
+
+    prove plan[..done + 1] == plan[..done] + [step]
+    prove if end_of(lengths, plan[..done]) is some(position)
+        and position.after(step) is some(next) {
+      next.sand == current and (next.timed == 0 or next.timed == position.timed + waited)
+    }
   }
 
   actions + [:stop]
+}
+
+// Returns the timers that this step turns.
+fn Step.timers(self) -> List<Timer> {
+  claim result.size == @turns()
+  claim every timer in 0..max_timers {
+    result.count_of(timer) == if @turned[timer] { 1 } else { 0 }
+  }
+
+  var timers = List<Timer>()
+  for timer in 0..max_timers {
+    if @turned[timer] { timers.push(timer) }
+  }
+
+  timers
+}
+
+// Of two waits in a row, only the second needs saying.
+fn add_wait(edit actions: List<Action>, timer: Timer) {
+  claim every lengths: Lengths {
+    if played(lengths, old actions) is some(state) and state.sand.glasses[timer].top > 0 {
+      played(lengths, actions) == state.after(:wait_for(timer))
+    }
+  }
+
+  if actions.last() is some(:wait_for(_)) { actions.pop() }
+  actions.push(:wait_for(timer))
 }
