@@ -1,7 +1,8 @@
 // Chooses a worksheet's puzzles from what a search has found.
 import ./answers { Action }
 import ./marking { Puzzle }
-import ./plans { Step }
+import ./plans
+import ./rules { is_valid, turns_written }
 import ./sand { Sand }
 import ./search { Search }
 import ./times { Time }
@@ -15,6 +16,13 @@ pub type Solved {
   total_seconds: Int,    // including any wait before the timing starts
 }
 
+// Says whether `mark` would read the key, and find it correct in the stated turns.
+spec fn Solved.has_right_key(self) -> Bool {
+  answers.parse(@key, @puzzle.lengths.size) returns answer
+    and is_valid(answer, @puzzle)
+    and turns_written(answer) == @turns
+}
+
 // Says whether the puzzle has the teacher's timers and limit, and can't be done in fewer turns.
 spec fn is_fairly_graded(search: Search, solved: Solved) -> Bool {
   solved.puzzle.lengths == search.visits.lengths
@@ -24,7 +32,7 @@ spec fn is_fairly_graded(search: Search, solved: Solved) -> Bool {
 
 // Returns `count` puzzles, or all that there are, with the easiest first.
 pub fn choose(search: Search, count: Int) -> List<Solved> {
-  claim every solved in result { is_fairly_graded(search, solved) }
+  claim every solved in result { is_fairly_graded(search, solved) and solved.has_right_key() }
 
   var supply = Map<Int, Int>()
   for _, turns in search.fewest_turns() { supply.increment(turns) }
@@ -61,7 +69,7 @@ fn share_out(supply: Map<Int, Int>, count: Int) -> Map<Int, Int> {
 // Returns each puzzle that needs this many turns, with its quickest key. Those that turn a timer
 // early come first, then those that are over soonest, and then those that start timing soonest.
 fn most_interesting(search: Search, turns: Int) -> List<Solved> {
-  claim every entry in result { is_fairly_graded(search, entry) }
+  claim every entry in result { is_fairly_graded(search, entry) and entry.has_right_key() }
 
   var solved = search.best_plans(turns).map(((seconds, plan)) => {
     puzzle = Puzzle {
@@ -70,7 +78,7 @@ fn most_interesting(search: Search, turns: Int) -> List<Solved> {
       target: Time { seconds },
     }
 
-    check(puzzle, turns, plan)
+    check(puzzle, turns, plans.write_out(puzzle.lengths, plan))
   })
 
   solved.sort_by(
@@ -83,14 +91,19 @@ fn most_interesting(search: Search, turns: Int) -> List<Solved> {
 }
 
 // Writes the key, and marks those very words as if a pupil had handed them in.
-fn check(puzzle: Puzzle, turns: Int, plan: [Step]) -> Solved {
+fn check(puzzle: Puzzle, turns: Int, answer: [Action]) -> Solved {
+  // The steps are right already, so only a slip in their wording could fail the check.
+  proved require is_valid(answer, puzzle) and turns_written(answer) == turns
   claim result.puzzle == puzzle and result.turns == turns
+  claim result.has_right_key()
 
-  key = plans.write_out(puzzle.lengths, plan).map(action => action.written()).join(", ")
+  key = answer.map(action => action.written()).join(", ")
   actions = answers.parse(key, puzzle.lengths.size) catch _ { panic("a key can't be read") }
   replay = marking.mark(puzzle, actions)
   end = replay.end()
   if replay.verdict is not :correct or end.turns != turns { panic("a key failed its check") }
+
+  proof rules.counts_every_turn(puzzle.lengths, actions)
 
   var has_early_turn = false, before = replay.start
   for index, action in actions {

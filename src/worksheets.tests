@@ -1,6 +1,7 @@
 import sim
 import tasks
 import ./helpers { fewest_turns_by_model, in_seconds }
+import ./plans { Step }
 
 fn sheet(lengths: [Int], move_limit: Int, count: Size) -> List<Solved> {
   var search = Search.new(in_seconds(lengths), move_limit)
@@ -54,7 +55,10 @@ test "a sheet of every puzzle has the model's durations and turns" (
 fn passes_check(target: Int, move_limit: Int, turns: Int) -> Bool {
   puzzle = Puzzle { lengths: in_seconds([4]), move_limit, target: Time { seconds: target } }
   plan = [true, false].map(starts_timing => Step { turned: [true, false, false], starts_timing })
-  _ = tasks.isolated(() => check(puzzle, turns, plan)) catch _ { return false }
+  _ = tasks.isolated(() => check(puzzle, turns, plans.write_out(puzzle.lengths, plan))) catch _ {
+    return false
+  }
+
   true
 }
 
