@@ -30,15 +30,26 @@ spec fn is_fairly_graded(search: Search, solved: Solved) -> Bool {
     and search.needs_turns(solved.puzzle.target.seconds, solved.turns)
 }
 
+spec fn has_no_repeats(puzzles: [Solved]) -> Bool {
+  puzzles.all_distinct(solved => solved.puzzle.target.seconds)
+}
+
 // Returns `count` puzzles, or all that there are, with the easiest first.
 pub fn choose(search: Search, count: Int) -> List<Solved> {
   claim every solved in result { is_fairly_graded(search, solved) and solved.has_right_key() }
+  claim has_no_repeats(result)
 
   var supply = Map<Int, Int>()
   for _, turns in search.fewest_turns() { supply.increment(turns) }
 
   var chosen = List<Solved>()
-  for turns, share in share_out(supply, count) {
+  shares = share_out(supply, count)
+  for turns, share in shares {
+    invariant has_no_repeats(chosen)
+    invariant every solved in chosen {
+      not _rest.has(solved.turns) and is_fairly_graded(search, solved) and solved.has_right_key()
+    }
+
     if share > 0 {
       chosen.extend(most_interesting(search, turns).first_items(share))
     }
@@ -70,6 +81,8 @@ fn share_out(supply: Map<Int, Int>, count: Int) -> Map<Int, Int> {
 // early come first, then those that are over soonest, and then those that start timing soonest.
 fn most_interesting(search: Search, turns: Int) -> List<Solved> {
   claim every entry in result { is_fairly_graded(search, entry) and entry.has_right_key() }
+  claim every entry in result { entry.turns == turns }
+  claim has_no_repeats(result)
 
   var solved = search.best_plans(turns).map(((seconds, plan)) => {
     puzzle = Puzzle {
