@@ -25,8 +25,24 @@ pub fn format(seconds: Int) -> Text {
   "{seconds / 60}:{(seconds % 60).zero_pad(2)}"
 }
 
+// Returns what M or M:SS stands for, or none if the text has neither form.
+pub spec fn seconds_in(text: [u8]) -> Int? {
+  colon = text.size - 3
+  if colon < 0 or text[colon] != ':' { return 60 * try text.parse_digits(10) }
+
+  minutes = try text[..colon].parse_digits(10)
+  seconds = try text[colon + 1..].parse_digits(10)
+  if seconds < 60 { 60 * minutes + seconds } else { none }
+}
+
 // Reads whole minutes, as in 7, or minutes and seconds, as in 2:30.
 pub fn parse(text: Str) -> Time? {
+  claim if result is some(time) {
+    seconds_in(text) is some(seconds) and seconds == time.seconds
+  }
+
+  claim if seconds_in(text) is some(seconds) and 0 < seconds <= max_seconds { result is not none }
+
   (minutes_text, rest) = text.cut(':')
   seconds_text = rest else "00"
   minutes = try Seconds.of(try minutes_text.parse_digits(10))
