@@ -1,6 +1,7 @@
 // Written answers, such as "turn A and B, wait for A, start, wait for B, stop".
 import ./sand { Timer, letters }
 import ./times { Time }
+import ./wording { Term, is_well_formed, meaning, names_real_timers, step_terms, terms_of }
 
 pub type Action =
   | turn(List<Timer>)
@@ -38,12 +39,34 @@ pub fn Action.written(self) -> Text {
 pub fn parse(text: Str, timer_count: Int) -> List<Action> {
   require 1 <= timer_count <= sand.max_timers
 
+  claim if succeeds { is_well_formed(result, timer_count) }
+
   words = split_words(text)
   expect_clear_wording(words)
+  parse_steps(words, timer_count)
+}
+
+spec fn said(words: [Word], timer_count: Int) -> List<Term> {
+  words.flat_map(word => meaning(word.text, timer_count))
+}
+
+proof fn fillers_say_nothing(words: [Word], timer_count: Int) {
+  claim said(words.filter(word => not word.is_filler()), timer_count) == said(words, timer_count)
+}
+
+fn parse_steps(words: [Word], timer_count: Int) -> List<Action> {
+  proved require 1 <= timer_count <= sand.max_timers
+  claim if succeeds { terms_of(result) == said(words, timer_count) }
+  claim if succeeds { is_well_formed(result, timer_count) }
+  claim terminates
 
   var actions = List<Action>(), has_started = false
   var at = words.find_where(word => not word.is_filler()) else words.size
+  proof fillers_say_nothing(words[..at], timer_count)
   while at < words.size {
+    invariant 0 <= at <= words.size and terms_of(actions) == said(words[..at], timer_count)
+    invariant is_well_formed(actions, timer_count) and has_started == actions.has(:start)
+
     verb = words[at]
     if actions.last() is some(:stop) { fail verb.unreadable("nothing can come after stop") }
 
@@ -55,6 +78,7 @@ pub fn parse(text: Str, timer_count: Int) -> List<Action> {
       has_started = true
     }
 
+    prove words[..at + 1 + phrase.size] == words[..at] + [verb] + phrase
     actions.push(action)
     at += 1 + phrase.size
   }
@@ -112,7 +136,11 @@ fn could_mean_any_timer(words: [Word], at: Int) -> Bool {
 
 fn Word.is_verb(self) -> Bool { @text is "turn" | "flip" | "wait" | "start" | "stop" }
 
-fn Word.is_filler(self) -> Bool { filler_words.has(@text) }
+fn Word.is_filler(self) -> Bool {
+  claim result == wording.says_nothing(@text)
+
+  filler_words.has(@text)
+}
 
 fn Word.belongs_to_wait(self) -> Bool { @text is "until" | "run" | "runs" | "out" }
 
@@ -121,7 +149,15 @@ fn Word.unreadable(self, reason: Str) -> Unreadable {
 }
 
 fn parse_action(verb: Word, phrase: [Word], timer_count: Int) -> Action {
+  proved require 1 <= timer_count <= sand.max_timers
+  claim if succeeds {
+    step_terms(result) == meaning(verb.text, timer_count) + said(phrase, timer_count)
+  }
+
+  claim if succeeds { names_real_timers(result, timer_count) }
+
   operands = phrase.filter(word => not word.is_filler())
+  proof fillers_say_nothing(phrase, timer_count)
   match verb.text {
     "turn" | "flip" => {
       if operands.is_empty() {
@@ -129,7 +165,13 @@ fn parse_action(verb: Word, phrase: [Word], timer_count: Int) -> Action {
       }
 
       var timers = List<Timer>()
-      for word in operands { timers.append(parse_timers(word, timer_count)) }
+      for done, word in operands {
+        invariant timers.map(timer => Term.timer(timer)) == said(operands[..done], timer_count)
+        invariant timers.size >= done and every timer in timers { timer < timer_count }
+
+        timers.append(parse_timers(word, timer_count))
+      }
+
       :turn(timers)
     }
     "wait" => {
@@ -153,6 +195,13 @@ fn not_a_verb(word: Word) -> Unreadable {
 }
 
 fn parse_wait(word: Word, phrase: [Word], timer_count: Int) -> Action {
+  proved require 1 <= timer_count <= sand.max_timers
+  claim if succeeds {
+    step_terms(result) == [Term.wait] + meaning(word.text, timer_count)
+  }
+
+  claim if succeeds { names_real_timers(result, timer_count) }
+
   if word.text.bytes.first() is not some('0'..='9') {
     return :wait_for(parse_timer(word, timer_count))
   }
@@ -168,6 +217,13 @@ fn parse_wait(word: Word, phrase: [Word], timer_count: Int) -> Action {
 }
 
 fn parse_timers(word: Word, timer_count: Int) -> List<Timer> {
+  proved require 1 <= timer_count <= sand.max_timers
+  claim if succeeds {
+    result.map(timer => Term.timer(timer)) == meaning(word.text, timer_count)
+  }
+
+  claim if succeeds { names_real_timers(:turn(result), timer_count) }
+
   if word.text == "all" or (word.text == "both" and timer_count == 2) {
     return List.filled_by(timer_count, timer => Timer(timer))
   }
@@ -176,6 +232,11 @@ fn parse_timers(word: Word, timer_count: Int) -> List<Timer> {
 }
 
 fn parse_timer(word: Word, timer_count: Int) -> Timer {
+  proved require 1 <= timer_count <= sand.max_timers
+  claim if succeeds {
+    result < timer_count and meaning(word.text, timer_count) == [:timer(result)]
+  }
+
   names = letters[..timer_count]
   names.find_where(letter => letter.equals_no_case_ascii(word.text))
     else fail word.unreadable("expected a timer ({names.join(", ")}), but found \"{word.text}\"")

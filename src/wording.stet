@@ -1,0 +1,78 @@
+// What an answer says, word by word, as README.md describes it. `answers.parse` is proved against
+// this. None of it runs, and it shares no list of words with the code that it judges.
+import ./answers { Action }
+import ./times
+
+// One thing that an answer says. Each step is a verb, and then the timers or the time that it
+// names.
+pub spec type Term = turn | wait | start | stop | timer(Int) | length(Int) | unknown
+
+pub spec fn meaning(word: [u8], timer_count: Int) -> List<Term> {
+  if word == "turn" or word == "flip" { return [:turn] }
+  if word == "wait" { return [:wait] }
+  if word == "start" { return [:start] }
+  if word == "stop" { return [:stop] }
+  if word == "a" or word == "A" { return [:timer(0)] }
+  if word == "b" or word == "B" { return [:timer(1)] }
+  if word == "c" or word == "C" { return [:timer(2)] }
+  if word == "all" or (word == "both" and timer_count == 2) {
+    return range_list(0, timer_count).map(timer => Term.timer(timer))
+  }
+
+  if says_nothing(word) { return [] }
+  if word.has(':') and times.seconds_in(word) is some(seconds) {
+    [:length(seconds)]
+  } else {
+    [:unknown]
+  }
+}
+
+pub spec fn says_nothing(word: [u8]) -> Bool {
+  word == "and"
+    or word == "then"
+    or word == "the"
+    or word == "timer"
+    or word == "timers"
+    or word == "over"
+    or word == "for"
+    or word == "until"
+    or word == "to"
+    or word == "run"
+    or word == "runs"
+    or word == "out"
+    or word == "timing"
+}
+
+// No two answers have the same terms, since each step begins with its only verb.
+pub spec fn terms_of(answer: [Action]) -> List<Term> {
+  answer.flat_map(action => step_terms(action))
+}
+
+pub spec fn step_terms(action: Action) -> List<Term> {
+  match action {
+    :turn(timers) => [Term.turn] + timers.map(timer => Term.timer(timer))
+    :wait => [:wait]
+    :wait_for(timer) => [:wait, :timer(timer)]
+    :wait_time(time) => [:wait, :length(time.seconds)]
+    :start => [:start]
+    :stop => [:stop]
+  }
+}
+
+// Says whether an answer names only timers that are there, starts the timing once at most, and has
+// nothing after "stop".
+pub spec fn is_well_formed(answer: [Action], timer_count: Int) -> Bool {
+  every index, action in answer {
+    names_real_timers(action, timer_count)
+      and (action is not :start or not answer[..index].has(:start))
+      and (action is not :stop or index == answer.size - 1)
+  }
+}
+
+pub spec fn names_real_timers(action: Action, timer_count: Int) -> Bool {
+  match action {
+    :turn(timers) => timers.size > 0 and every timer in timers { timer < timer_count }
+    :wait_for(timer) => timer < timer_count
+    :wait | :wait_time(_) | :start | :stop => true
+  }
+}
