@@ -39,11 +39,21 @@ pub fn Action.written(self) -> Text {
 pub fn parse(text: Str, timer_count: Int) -> List<Action> {
   require 1 <= timer_count <= sand.max_timers
 
+  spec written = wording.words_in(text.trim_prefix("\u{feff}").lines())
+
+  // The steps are what the words say, in order, with nothing added and nothing left out.
+  claim if succeeds { terms_of(result) == wording.terms_in(written, timer_count) }
+
   claim if succeeds { is_well_formed(result, timer_count) }
 
   words = split_words(text)
   expect_clear_wording(words)
+  proof says_its_texts(words, timer_count)
   parse_steps(words, timer_count)
+}
+
+proof fn says_its_texts(words: [Word], timer_count: Int) {
+  claim said(words, timer_count) == wording.terms_in(texts(words), timer_count)
 }
 
 spec fn said(words: [Word], timer_count: Int) -> List<Term> {
@@ -88,19 +98,42 @@ fn parse_steps(words: [Word], timer_count: Int) -> List<Action> {
 
 // Leaves out comments, the numbers of steps and punctuation.
 fn split_words(text: Str) -> List<Word> {
+  claim texts(result) == wording.words_in(text.trim_prefix("\u{feff}").lines())
+
   var words = List<Word>()
-  for index, line in text.trim_prefix("\u{feff}").lines() {
-    (before_comment, _) = line.cut('#')
-    for word in without_step_number(before_comment).lower_ascii().split_in(separators) {
-      if not word.is_empty() { words.push(Word { text: word, line_number: index + 1 }) }
-    }
+  lines = text.trim_prefix("\u{feff}").lines()
+  for index, line in lines {
+    invariant texts(words) == wording.words_in(lines[..index])
+
+    add_words(edit words, line, line_number: index + 1)
   }
 
   words
 }
 
+spec fn texts(words: [Word]) -> List<List<u8>> { words.map(word => word.text.bytes) }
+
+fn add_words(edit words: List<Word>, line: Str, line_number: Int) {
+  claim texts(words) == texts(old words) + wording.words_on(line)
+
+  (before_comment, _) = line.cut('#')
+  body = without_step_number(before_comment).lower_ascii()
+  parts = body.bytes.split_where(byte => separators.has(byte))
+  prove before_comment == line[..line.find_or_end('#')]
+  prove body == wording.after_number(line[..line.find_or_end('#')]).lower_ascii()
+  for done, part in parts {
+    invariant texts(words) == texts(old words) + parts[..done].filter(part => part.size > 0)
+
+    if part.is_empty() { continue }
+    text = part.utf8() else panic("a separator is never part of another character")
+    words.push(Word { text, line_number })
+  }
+}
+
 // Removes the "3." or "3)" from the front of a line.
 fn without_step_number(line: Str) -> Str {
+  claim result == wording.after_number(line)
+
   for mark in [".", ")"] {
     if line.cut_text(mark) is (number, some(rest)) and number.trim().to_u64() is not none {
       return rest

@@ -162,3 +162,7 @@ test "an answer is read as the pupil meant it, or else refused at a line that is
     }
   }
 }
+
+test "a separator beside a letter that isn't ASCII doesn't cut it" {
+  expect complaint("turn A,é;ß.") == "1: expected a timer (A, B), but found \"é\""
+}

@@ -7,6 +7,32 @@ import ./times
 // names.
 pub spec type Term = turn | wait | start | stop | timer(Int) | length(Int) | unknown
 
+// Returns the words on some lines, in lower case.
+pub spec fn words_in(lines: [Str]) -> List<List<u8>> { lines.flat_map(line => words_on(line)) }
+
+pub spec fn words_on(line: [u8]) -> List<List<u8>> {
+  body = after_number(line[..line.find_or_end('#')])
+  body.lower_ascii()
+    .split_where(byte => byte is ' ' | '\t' | '\r' | ',' | ';' | '.')
+    .filter(word => word.size > 0)
+}
+
+// Leaves out a number that begins a line, if a full stop or a bracket follows it.
+pub spec fn after_number(line: [u8]) -> [u8] {
+  end = line.find_where(byte => byte is '.' | ')') else return line
+  if is_number(line[..end].trim()) { line[end + 1..] } else { line }
+}
+
+spec fn is_number(text: [u8]) -> Bool {
+  text.size > 0
+    and (every byte in text { '0' <= byte <= '9' })
+    and value_of_digits(text, 10) < 1 << 64
+}
+
+pub spec fn terms_in(words: [List<u8>], timer_count: Int) -> List<Term> {
+  words.flat_map(word => meaning(word, timer_count))
+}
+
 pub spec fn meaning(word: [u8], timer_count: Int) -> List<Term> {
   if word == "turn" or word == "flip" { return [:turn] }
   if word == "wait" { return [:wait] }
