@@ -45,6 +45,7 @@ pub fn parse(text: Str, timer_count: Int) -> List<Action> {
   claim if succeeds { terms_of(result) == wording.terms_in(written, timer_count) }
 
   claim if succeeds { is_well_formed(result, timer_count) }
+  claim if not wording.is_clear(written) { fails }
 
   words = split_words(text)
   expect_clear_wording(words)
@@ -145,8 +146,12 @@ fn without_step_number(line: Str) -> Str {
 
 // Fails at the first word whose meaning would be lost when the filler words are left out.
 fn expect_clear_wording(words: [Word]) {
+  claim succeeds == wording.is_clear(texts(words))
+
   var is_in_wait = false
   for at, word in words {
+    invariant is_in_wait == wording.ends_in_a_wait(texts(words)[..at])
+
     if word.is_verb() { is_in_wait = word.text == "wait" }
     if word.belongs_to_wait() and not is_in_wait {
       fail word.unreadable("\"{word.text}\" can only be part of a wait, as in: wait for A")

@@ -102,3 +102,28 @@ pub spec fn names_real_timers(action: Action, timer_count: Int) -> Bool {
     :wait | :wait_time(_) | :start | :stop => true
   }
 }
+
+// Says whether the words have neither kind of wording that README.md says could be misread.
+pub spec fn is_clear(words: [List<u8>]) -> Bool {
+  every at, word in words {
+    (not is_about_running_out(word) or ends_in_a_wait(words[..at])) and not is_any_timer(words, at)
+  }
+}
+
+spec fn is_about_running_out(word: [u8]) -> Bool {
+  word == "until" or word == "run" or word == "runs" or word == "out"
+}
+
+// Says whether the last verb is "wait".
+pub spec fn ends_in_a_wait(words: [List<u8>]) -> Bool {
+  last = words.last() else return false
+  if last == "turn" or last == "flip" or last == "start" or last == "stop" { return false }
+  last == "wait" or ends_in_a_wait(words[..words.size - 1])
+}
+
+spec fn is_any_timer(words: [List<u8>], at: Int) -> Bool {
+  0 <= at < words.size - 1
+    and words[at] == "a"
+    and words[at + 1] == "timer"
+    and (at == 0 or (words[at - 1] != "the" and words[at - 1] != "timer"))
+}
