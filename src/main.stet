@@ -5,6 +5,7 @@ import system
 import ./answers
 import ./marking { MoveLimit, Puzzle }
 import ./pages
+import ./rules
 import ./sand { Lengths }
 import ./search { Search }
 import ./times { Time }
@@ -71,6 +72,10 @@ fn main() -> u8 {
 }
 
 fn explore(lengths: Lengths, options: Explore) -> Outcome {
+  claim before pages.duration_list(listed) {
+    listed.visits.lengths == lengths and listed.visits.move_limit == options.moves
+  }
+
   max_visits: Int? = if options.max_turns is none { comfortable_visits } else { none }
   var search = Search.new(lengths, options.moves)
   search.run(options.max_turns, max_visits)
@@ -84,6 +89,13 @@ fn explore(lengths: Lengths, options: Explore) -> Outcome {
 }
 
 fn worksheet(lengths: Lengths, options: Worksheet) -> Outcome {
+  // The puzzles were graded and solved for the timers and the limit that head the sheet.
+  claim before pages.worksheet(timers, move_limit, listed, _) {
+    timers == lengths and move_limit == options.moves and every solved in listed {
+      solved.puzzle.lengths == timers and solved.puzzle.move_limit == move_limit
+    }
+  }
+
   var search = Search.new(lengths, options.moves)
   search.run(options.max_turns, max_visits: none)
 
@@ -96,6 +108,15 @@ fn worksheet(lengths: Lengths, options: Worksheet) -> Outcome {
 }
 
 fn mark(lengths: Lengths, options: Mark) -> Outcome {
+  // An answer is right or wrong only if it was read, and then just as the rules have it.
+  claim if result is :success | :wrong_answer {
+    any answers.parse(_, timer_count) returned answer {
+      timer_count == lengths.size
+        and (result is :success)
+          == rules.measures(answer, lengths, options.moves, options.target.seconds)
+    }
+  }
+
   written = io.reader_or_stdin(options.answer?.path()).read_all() catch e {
     return complain(:bad_input, "{e}")
   }
