@@ -166,3 +166,58 @@ test "an answer is read as the pupil meant it, or else refused at a line that is
 test "a separator beside a letter that isn't ASCII doesn't cut it" {
   expect complaint("turn A,é;ß.") == "1: expected a timer (A, B), but found \"é\""
 }
+
+type TimerCount = Int where 1 <= it <= 3
+type Layout = commas | semicolons | numbered | bracketed | commented
+
+// Writes a step in words that README.md allows.
+fn in_english(action: Action) -> Text {
+  match action {
+    :turn(timers) => "Flip {timers.map(timer => "timer {letters[timer]}").join(" and ")} over"
+    :wait => "then WAIT"
+    :wait_for(timer) => "Wait until the {letters[timer]} timer runs out"
+    :wait_time(time) => "wait for {time}"
+    :start => "Start timing"
+    :stop => "Stop timing"
+  }
+}
+
+// Makes an answer that has only these timers, at most one "start", and no "stop" but at its end.
+fn well_formed(steps: [Action], timer_count: TimerCount) -> List<Action> {
+  var answer = List<Action>()
+  for index, step in steps {
+    match step {
+      :turn([]) => {}
+      :turn(timers) => answer.push(:turn(timers.map(timer => Timer(timer % timer_count))))
+      :wait_for(timer) => answer.push(:wait_for(timer % timer_count))
+      :wait | :wait_time(_) => answer.push(step)
+      :start => if not answer.has(:start) { answer.push(step) }
+      :stop => if index == steps.size - 1 { answer.push(step) }
+    }
+  }
+
+  answer
+}
+
+// The claims on `parse` would all hold if it refused every answer.
+test "a well-formed answer is read, however it's laid out" (
+  steps: List<Action>,
+  timer_count: TimerCount,
+  layout: Layout,
+  is_english: Bool,
+) {
+  answer = well_formed(steps, timer_count)
+  var text = ""
+  for index, action in answer {
+    step = if is_english { in_english(action) } else { action.written() }
+    text.add(match layout {
+      :commas => "{step}, "
+      :semicolons => "{step};\t"
+      :numbered => "{index + 1}. {step}.\n"
+      :bracketed => " {index + 1}){step}\r\n\r\n"
+      :commented => "{step} # 2. turn A, stop\n"
+    })
+  }
+
+  expect parse(text, timer_count) == answer
+}
