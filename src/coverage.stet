@@ -92,11 +92,9 @@ proof fn wait_keeps_up(lengths: Lengths, plan: [Step], step: Step, before: Posit
   spec next = until_next(now)
   step_follows_rules(before, step)
   prove end_of(lengths, plan + [step]) == before.after(step)
-  prove before.after(step) is not none
   if next < seconds and before.after(step) is some(after) {
     just_wait = Step { turned: [false; max_timers], starts_timing: false }
     prove once_turned(after.sand, just_wait.turned) == drained(now, next)
-    prove drained(drained(now, next), seconds - next) == drained(now, seconds)
     wait_keeps_up(lengths, plan + [step], just_wait, after, seconds - next)
   }
 }

@@ -79,7 +79,6 @@ pub fn mark(puzzle: Puzzle, actions: [Action]) -> Replay {
   for done, action in actions {
     invariant scenes.size == done and scene == (scenes.last() else start)
     invariant scene.is_after(done, actions, puzzle.lengths)
-    invariant every index, shown in scenes { shown.is_after(index + 1, actions, puzzle.lengths) }
 
     prove actions[..done + 1] == actions[..done] + [action]
     scene.act(action) catch foul {
@@ -118,7 +117,6 @@ pub proof fn shows_nothing_impossible(puzzle: Puzzle, actions: [Action], index: 
       or after.sand.glasses[timer].top == max(glass.top - (after.clock - before.clock), 0)
   }
 
-  prove actions[..index + 1] == actions[..index] + [actions[index]]
   rules.keeps_its_sand(puzzle.lengths, actions[..index + 1])
 }
 
@@ -151,7 +149,6 @@ fn Scene.turn_each(edit self, timers: [Timer]) {
   for done, timer in timers {
     invariant @is_turned(old self, timers[..done])
 
-    prove timers[..done + 1] == timers[..done] + [timer]
     @turn(timer)
   }
 }
