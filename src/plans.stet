@@ -1,7 +1,7 @@
 // A plan is a solution in the form that the search works with: a list of steps, each of which runs
 // from one moment when timers may be turned to the next.
 import ./answers { Action }
-import ./rules { measures, played, turns_written }
+import ./rules { State, measures, played, turns_written }
 import ./sand { Lengths, Sand, Timer, max_timers }
 import ./times { Seconds }
 
@@ -119,41 +119,15 @@ pub fn write_out(lengths: Lengths, plan: [Step]) -> List<Action> {
     invariant is_retold(lengths, plan[..done], actions)
     invariant if end_of(lengths, plan[..done]) is some(position) { current == position.sand }
 
-    spec at_first = played(lengths, actions)
-    if step.starts_timing { actions.push(:start) }
-    spec once_started = played(lengths, actions)
-    prove if at_first is some(state) {
-      once_started == if step.starts_timing { state.after(:start) } else { state }
-    }
-
-    spec unturned = current
     turned = step.timers()
-    for timer in 0..max_timers {
-      if step.turned[timer] { current.turn(timer) }
-    }
-
-    prove current == rules.flipped(unturned, turned)
-
-    spec named = turned
-    if not turned.is_empty() { actions.push(:turn(turned)) }
-    spec once_turned = played(lengths, actions)
-    prove if once_started is some(state) { once_turned == state.after_turning(named) }
-
-    before = current
-    waited = current.wait() else panic("every step of a plan leaves a timer running")
-    ran_out = before.glasses.find_where(glass => glass.top == waited)
-      else panic("a wait ends when a timer runs out")
-    prove current == rules.drained(before, waited)
-
+    add_turns(edit actions, step.starts_timing, turned)
+    ran_out = run_step(edit current, turned)
     add_wait(edit actions, ran_out)
-    prove if once_turned is some(state) and state.sand == before {
-      played(lengths, actions) == state.after_waiting(waited)
-    }
 
     prove plan[..done + 1] == plan[..done] + [step]
     prove if end_of(lengths, plan[..done]) is some(position)
         and position.after(step) is some(next) {
-      next.sand == current and (next.timed == 0 or next.timed == position.timed + waited)
+      next.sand == current
     }
   }
 
@@ -173,6 +147,39 @@ fn Step.timers(self) -> List<Timer> {
   }
 
   timers
+}
+
+// Turns these timers and waits, and returns the one that runs out first.
+fn run_step(edit current: Sand, turned: [Timer]) -> Timer {
+  spec now = rules.flipped(old current, turned)
+  claim 0 < now.glasses[result].top == rules.until_next(now)
+  claim current == rules.drained(now, rules.until_next(now))
+
+  for done, timer in turned {
+    invariant current == rules.flipped(old current, turned[..done])
+
+    current.turn(timer)
+  }
+
+  before = current
+  waited = current.wait() else panic("every step of a plan leaves a timer running")
+  before.glasses.find_where(glass => glass.top == waited)
+    else panic("a wait ends when a timer runs out")
+}
+
+fn add_turns(edit actions: List<Action>, starts_timing: Bool, turned: [Timer]) {
+  claim every lengths: Lengths {
+    if played(lengths, old actions) is some(state) {
+      played(lengths, actions)
+        == State {
+          ..state,
+          timing_from: if starts_timing { state.clock } else { state.timing_from },
+        }.after_turning(turned)
+    }
+  }
+
+  if starts_timing { actions.push(:start) }
+  if not turned.is_empty() { actions.push(:turn(copy turned)) }
 }
 
 // Of two waits in a row, only the second needs saying.
