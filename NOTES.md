@@ -8,6 +8,9 @@
   - `turn A for B` turns both.
   - `wait, run B` is a wait for B.
   - `Wait for the timer. A timer runs out.` is a wait for A, since "timer" comes before the "A".
+  - `wait for #2`, or `wait for` with `7.` on the next line, is a plain `wait`, since the rest is
+    taken for a comment or a step number.
+  - If lines end with a carriage return alone, a `#` comment hides all the steps after it.
 
 ## Rules that must always hold
 1. Every puzzle on my worksheet can be solved within the move limit, and its key is such a solution.
@@ -21,6 +24,7 @@
    rate, and none is lost.
 7. The replay never shows a timer being turned, or waited for, that the pupil didn't ask for.
 8. An answer that could be misread is refused, and is marked neither right nor wrong.
+9. A worksheet never sets the same duration twice.
 
 ## Other rules
 - A turn is one timer turned over, and a move is all the turns at one moment. Waiting is free.

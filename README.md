@@ -71,23 +71,42 @@ read, 3 if output was lost, and 4 if `explore` stopped because its search grew l
 
 ## What's proved, and what's tested
 
-**Proved,** for any timers and move limit, where a solution is a list of "turn some timers or none,
-and wait for the next to run out":
-- A turn swaps a timer's bulbs. A wait drains the running timers equally until the first runs out,
-  and loses no sand.
+The proofs rest on two short statements that never run: src/rules.stet says what each step of an
+answer does and when an answer is valid, and src/wording.stet says what each word means. They hold
+for any timers, move limit and answer, but say nothing of a run that crashes or runs out of memory.
+
+**Proved of marking:**
+- If an answer is read, its steps are just what its words say, in order. No step, timer or time is
+  added or dropped, and only comments, step numbers, punctuation and words such as "the" are left
+  out. It names only timers that are there, starts the timing once at most, and ends at any `stop`.
+- The two kinds of unclear wording above are always refused.
+- After each step, the replay has the sand, clock, timing, turns and moves that the rules give, up
+  to the first step that they don't allow. No sand is lost, a timer turns only when a step says so,
+  and time passes only up to a moment when a timer runs out.
+- An answer that's read is marked correct if it's valid, and otherwise wrong. Exit codes 0 and 1
+  mean just that.
+
+**Proved of the search and the worksheets:**
 - Each duration that the search finds can be measured within the move limit, in the turns that it
-  gives, and in no fewer.
-- The search misses no duration: none at all if it finished, and otherwise none within the turns
-  that it covered.
-- No puzzle that's chosen for a worksheet has a solution within the move limit in fewer turns than
-  it's graded at.
-- An answer is correct exactly if its replay gets to the end, with the target timed and the moves
-  within the limit. The replay's clock and its counts are only tested.
+  gives. No answer that `mark` accepts for it has fewer.
+- If `mark` accepts an answer, the search finds its duration, provided that it finished or covered
+  as many turns as that answer has.
+- No answer that `mark` accepts has fewer turns than its puzzle is graded at.
+- The steps of each key solve its puzzle within the move limit, in just the stated turns.
+- A sheet's puzzles all have different durations, and are for the timers and limit that were given.
 
-**Checked on every run:** each key's text is read back and marked like a pupil's answer before it's
-printed. The program stops unless it's correct, in the stated turns.
+**Checked on every run:** that a key's wording is readable and says what its steps do, as far as the
+mark goes. Its text is read back and marked like a pupil's answer before it's printed, and the
+program stops unless it's correct, in the stated turns.
 
-**Only tested:** reading times and answers, which puzzles are picked, and the printed pages. The
-replay is compared with a grain-by-grain model on random answers, and the search and the worksheets
-with a model that tries every solution. Pairs of sample sentences are checked to be read as they were
-meant, or else refused.
+**Only tested:**
+- That a well-written answer is read and not refused, on generated answers in several layouts.
+- That the words mean what the pupil meant. Pairs of sample sentences are read as meant or refused,
+  and NOTES.md lists wording that can still be misread.
+- How many puzzles a sheet has, and which are picked.
+- The printed pages, including the line that says a list stops short. For generated timers, the
+  list, the sheet and the key are read back and compared with a model that tries every solution, and
+  the replay's table with the replay.
+- Reading the options, and the messages.
+
+The replay is also compared with a grain-by-grain model, as a second opinion on src/rules.stet.
