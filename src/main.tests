@@ -12,11 +12,11 @@ fn last_line(result: CommandResult) -> (Int, Text) {
   (result.exit_code, result.stdout.lines().last() else "")
 }
 
-// Expects no mark, and a message that gives the line and shows how to write a wait.
-fn expect_refusal(result: CommandResult, line_number: Int) {
+// Expects no mark, and a message that gives the line and shows how to write the step.
+fn expect_refusal(result: CommandResult, line_number: Int, advice: Str = "wait for A") {
   expect (result.exit_code, result.stdout) == (2, "")
   expect result.stderr.starts_with("sandtimer: line {line_number} of the answer: ")
-  expect result.stderr.contains("wait for A")
+  expect result.stderr.contains(advice)
 }
 
 test "explore lists each duration under its fewest turns" with scenarios {
@@ -184,6 +184,16 @@ test "the words \"a timer\" aren't taken for timer A" with scenarios {
     ("mark 4 7 --moves 1 --target 4", "start\nturn a timer over\nwait\n", 2),
   )
   with_tool(() => expect_refusal(run_command(arguments, input: input), line_number))
+}
+
+test "\"both A and B\" isn't taken for four turns" with scenarios {
+  (arguments, input) = each(
+    ("mark 4 7 -m 1 -t 7", "# Ada\nTurn both A and B. Wait for B."),
+    ("mark 4 7 -m 2 -t 7", "Turn A and B, wait for A.\nTurn both A and B, wait for B."),
+    ("mark 4 7 -m 1 -t 7", "Turn A and B\nboth over, wait for B"),
+    ("mark 4 7 9 -m 1 -t 7", "Start.\nTurn all the timers, A, B and C. Wait for B."),
+  )
+  with_tool(() => expect_refusal(run_command(arguments, input: input), 2, advice: "turn A B"))
 }
 
 test "mark reads English that leaves no doubt" with scenarios {
