@@ -194,6 +194,11 @@ fn parse_action(verb: Word, phrase: [Word], timer_count: Int) -> Action {
 
   claim if succeeds { names_real_timers(result, timer_count) }
 
+  // A step only turns a timer more than once if the pupil wrote its letter that often.
+  claim if succeeds and result is :turn(timers) {
+    every timer: Timer { timers.count_of(timer) <= max(1, times_named(timer, phrase)) }
+  }
+
   operands = phrase.filter(word => not word.is_filler())
   proof fillers_say_nothing(phrase, timer_count)
   match verb.text {
@@ -222,6 +227,10 @@ fn parse_action(verb: Word, phrase: [Word], timer_count: Int) -> Action {
     }
     else => fail not_a_verb(verb)
   }
+}
+
+spec fn times_named(timer: Timer, words: [Word]) -> Int {
+  words.count(word => letters[timer].equals_no_case_ascii(word.text))
 }
 
 fn expect_no_more(operands: [Word], after: Size) {
