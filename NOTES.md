@@ -39,8 +39,8 @@
   `start` and any step after `stop`.
 - A comma, a full stop or a new line doesn't end a step or part "a" from "timer", so
   `turn A, timer B` is refused. Only the next turn, flip, wait, start or stop ends a step.
-- If an answer has wording that README.md lists as refused, the message is about the first of it,
-  even if there's some other mistake on an earlier line.
+- If an answer has either of the first two wordings that README.md lists as refused, the message is
+  about the first of them, even if there's some other mistake on an earlier line.
 - The grades are Warm-up (1 or 2 turns), Steady (3 or 4), Tricky (5 or 6) and Fiendish (7 or more).
 - A worksheet spreads its puzzles evenly over the numbers of turns, and always has one of the
   hardest. It prefers those whose key turns a running timer, and then the quickest. A timer's own

@@ -59,12 +59,13 @@ A sheet has ten puzzles of up to seven turns, graded from Warm-up to Fiendish. `
 | `start`, `stop` | Start and stop timing. Left out, they're the answer's beginning and end. |
 
 Capitals, commas, numbered lines, `# comments` and words such as "and", "then" and "the" are fine.
-Two kinds of wording could be misread, so the answer is refused, with the line, and isn't marked:
+Wording that could be misread is refused, with the line, and the answer isn't marked:
 - "until", "run", "runs" and "out" can only be part of a wait. `wait until A runs out` is fine, but
   `turn A until B runs out` and `Turn B. A runs out.` are refused. Write `wait for A`.
 - "a timer", in capitals or not, is refused unless "the" or "timer" comes just before it. So
   `turn the A timer` and `turn timer A, timer B` are fine, but `wait for a timer to run out` isn't.
   Write `wait for A`, or `wait` for whichever runs out next.
+- "both" or "all" can't share a step with letters, as in `turn both A and B`. Write `turn A B`.
 
 The exit code is 0 for success, 1 for a wrong answer, 2 for bad options or an answer that can't be
 read, 3 if output was lost, and 4 if `explore` stopped because its search grew large.
@@ -79,7 +80,8 @@ for any timers, move limit and answer, but say nothing of a run that crashes or 
 - If an answer is read, its steps are just what its words say, in order. No step, timer or time is
   added or dropped, and only comments, step numbers, punctuation and words such as "the" are left
   out. It names only timers that are there, starts the timing once at most, and ends at any `stop`.
-- The two kinds of unclear wording above are always refused.
+- A step only turns a timer more than once if its letter was written that often.
+- The first two kinds of unclear wording above are always refused.
 - After each step, the replay has the sand, clock, timing, turns and moves that the rules give, up
   to the first step that they don't allow. No sand is lost, a timer turns only when a step says so,
   and time passes only up to a moment when a timer runs out.

@@ -182,6 +182,10 @@ fn Word.is_filler(self) -> Bool {
 
 fn Word.belongs_to_wait(self) -> Bool { @text is "until" | "run" | "runs" | "out" }
 
+fn Word.means_every_timer(self, timer_count: Int) -> Bool {
+  @text == "all" or (@text == "both" and timer_count == 2)
+}
+
 fn Word.unreadable(self, reason: Str) -> Unreadable {
   Unreadable { line_number: @line_number, reason }
 }
@@ -207,15 +211,7 @@ fn parse_action(verb: Word, phrase: [Word], timer_count: Int) -> Action {
         fail verb.unreadable("say which timers to turn, as in: turn A B")
       }
 
-      var timers = List<Timer>()
-      for done, word in operands {
-        invariant timers.map(timer => Term.timer(timer)) == said(operands[..done], timer_count)
-        invariant timers.size >= done and every timer in timers { timer < timer_count }
-
-        timers.append(parse_timers(word, timer_count))
-      }
-
-      :turn(timers)
+      :turn(parse_timers(operands, timer_count))
     }
     "wait" => {
       expect_no_more(operands, after: 1)
@@ -263,19 +259,35 @@ fn parse_wait(word: Word, phrase: [Word], timer_count: Int) -> Action {
   )
 }
 
-fn parse_timers(word: Word, timer_count: Int) -> List<Timer> {
-  proved require 1 <= timer_count <= sand.max_timers
+fn parse_timers(names: [Word], timer_count: Int) -> List<Timer> {
+  proved require 1 <= timer_count <= sand.max_timers and names.size > 0
   claim if succeeds {
-    result.map(timer => Term.timer(timer)) == meaning(word.text, timer_count)
+    result.map(timer => Term.timer(timer)) == said(names, timer_count)
   }
 
   claim if succeeds { names_real_timers(:turn(result), timer_count) }
+  claim if succeeds {
+    every timer: Timer { result.count_of(timer) <= max(1, times_named(timer, names)) }
+  }
 
-  if word.text == "all" or (word.text == "both" and timer_count == 2) {
+  if names is [word] and word.means_every_timer(timer_count) {
     return List.filled_by(timer_count, timer => Timer(timer))
   }
 
-  [parse_timer(word, timer_count)]
+  var timers = List<Timer>()
+  for done, word in names {
+    invariant timers.map(timer => Term.timer(timer)) == said(names[..done], timer_count)
+    invariant timers.size == done and every timer in timers { timer < timer_count }
+    invariant every timer: Timer { timers.count_of(timer) <= times_named(timer, names[..done]) }
+
+    if word.means_every_timer(timer_count) {
+      fail word.unreadable("give either \"{word.text}\" or the timers' letters, as in: turn A B")
+    }
+
+    timers.push(parse_timer(word, timer_count))
+  }
+
+  timers
 }
 
 fn parse_timer(word: Word, timer_count: Int) -> Timer {

@@ -103,7 +103,7 @@ pub spec fn names_real_timers(action: Action, timer_count: Int) -> Bool {
   }
 }
 
-// Says whether the words have neither kind of wording that README.md says could be misread.
+// Says whether the words have neither of the first two wordings that README.md lists as refused.
 pub spec fn is_clear(words: [List<u8>]) -> Bool {
   every at, word in words {
     (not is_about_running_out(word) or ends_in_a_wait(words[..at])) and not is_any_timer(words, at)
