@@ -196,6 +196,16 @@ test "\"both A and B\" isn't taken for four turns" with scenarios {
   with_tool(() => expect_refusal(run_command(arguments, input: input), 2, advice: "turn A B"))
 }
 
+test "a comment ends with its line, however the line ends" with scenarios {
+  end = each("\r", "\u{2028}")
+  with_tool(() => {
+    expect last_line(run_command("mark 4 7 -m 2 -t 4", input: "# Ada{end}turn A{end}wait{end}"))
+      == (0, "Correct: 4:00 in 1 turn and 1 move.")
+    expect last_line(run_command("mark 4 7 -m 2 -t 4", input: "turn A, wait # 4{end}turn B, wait"))
+      == (1, "Not correct: it measures 11:00, not 4:00.")
+  })
+}
+
 test "mark reads English that leaves no doubt" with scenarios {
   late_start = """
     Turn timer A, timer B.  # a timer runs out soon
