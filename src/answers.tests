@@ -201,6 +201,26 @@ fn well_formed(steps: [Action], timer_count: TimerCount) -> List<Action> {
   answer
 }
 
+// These are all the line endings that Unicode has.
+table LineEnd         | text: Str {
+  lf                  | "\n"
+  cr_lf               | "\r\n"
+  cr                  | "\r"
+  vertical_tab        | "\u{b}"
+  form_feed           | "\u{c}"
+  next_line           | "\u{85}"
+  line_separator      | "\u{2028}"
+  paragraph_separator | "\u{2029}"
+}
+
+test "any mix of line endings gives the same steps and line numbers" (ends: List<LineEnd>) {
+  var text = ""
+  for index, end in ends { text.add("{index + 1}. wait # stop{end.text}") }
+
+  expect parse(text, 2) == ends.map(_ => Action.wait)
+  expect complaint("{text}turn C").starts_with("{ends.size + 1}: ")
+}
+
 // The claims on `parse` would all hold if it refused every answer.
 test "a well-formed answer is read, however it's laid out" (
   steps: List<Action>,
