@@ -10,7 +10,6 @@
   - `Wait for the timer. A timer runs out.` is a wait for A, since "timer" comes before the "A".
   - `wait for #2`, or `wait for` with `7.` on the next line, is a plain `wait`, since the rest is
     taken for a comment or a step number.
-  - If lines end with a carriage return alone, a `#` comment hides all the steps after it.
 
 ## Rules that must always hold
 1. Every puzzle on my worksheet can be solved within the move limit, and its key is such a solution.
@@ -37,6 +36,7 @@
 - Every turn that's written counts, even one that's undone at once or comes after the last wait.
 - Besides the wording that README.md lists, rule 8 covers `wait for 4`, `wait until 7:00`, a second
   `start` and any step after `stop`.
+- A line, and so a comment, ends at any of Unicode's line endings, such as a carriage return alone.
 - A comma, a full stop or a new line doesn't end a step or part "a" from "timer", so
   `turn A, timer B` is refused. Only the next turn, flip, wait, start or stop ends a step.
 - If an answer has either of the first two wordings that README.md lists as refused, the message is

@@ -22,7 +22,10 @@ const filler_words: List<Text> = [
   "timing",
 ]
 
-const separators = ascii_set(" \t\r,;.")
+// Besides LF. CR LF comes before CR, so that it ends just one line.
+const other_line_endings = ["\r\n", "\r", "\u{b}", "\u{c}", "\u{85}", "\u{2028}", "\u{2029}"]
+
+const separators = ascii_set(" \t,;.")
 
 pub fn Action.written(self) -> Text {
   match self {
@@ -39,7 +42,7 @@ pub fn Action.written(self) -> Text {
 pub fn parse(text: Str, timer_count: Int) -> List<Action> {
   require 1 <= timer_count <= sand.max_timers
 
-  spec written = wording.words_in(text.trim_prefix("\u{feff}").lines())
+  spec written = wording.words_in(wording.lines_in(text))
 
   // The steps are what the words say, in order, with nothing added and nothing left out.
   claim if succeeds { terms_of(result) == wording.terms_in(written, timer_count) }
@@ -99,10 +102,13 @@ fn parse_steps(words: [Word], timer_count: Int) -> List<Action> {
 
 // Leaves out comments, the numbers of steps and punctuation.
 fn split_words(text: Str) -> List<Word> {
-  claim texts(result) == wording.words_in(text.trim_prefix("\u{feff}").lines())
+  claim texts(result) == wording.words_in(wording.lines_in(text))
 
   var words = List<Word>()
-  lines = text.trim_prefix("\u{feff}").lines()
+  var plain: Text = text.trim_prefix("\u{feff}")
+  for ending in other_line_endings { plain = plain.replace(ending, "\n") }
+
+  lines = plain.lines()
   for index, line in lines {
     invariant texts(words) == wording.words_in(lines[..index])
 

@@ -7,13 +7,26 @@ import ./times
 // names.
 pub spec type Term = turn | wait | start | stop | timer(Int) | length(Int) | unknown
 
+// Splits an answer at each of Unicode's line endings.
+pub spec fn lines_in(text: Str) -> List<Str> {
+  text.trim_prefix("\u{feff}")
+    .replace("\r\n", "\n")
+    .replace("\r", "\n")
+    .replace("\u{b}", "\n")
+    .replace("\u{c}", "\n")
+    .replace("\u{85}", "\n")
+    .replace("\u{2028}", "\n")
+    .replace("\u{2029}", "\n")
+    .lines()
+}
+
 // Returns the words on some lines, in lower case.
 pub spec fn words_in(lines: [Str]) -> List<List<u8>> { lines.flat_map(line => words_on(line)) }
 
 pub spec fn words_on(line: [u8]) -> List<List<u8>> {
   body = after_number(line[..line.find_or_end('#')])
   body.lower_ascii()
-    .split_where(byte => byte is ' ' | '\t' | '\r' | ',' | ';' | '.')
+    .split_where(byte => byte is ' ' | '\t' | ',' | ';' | '.')
     .filter(word => word.size > 0)
 }
 
