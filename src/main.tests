@@ -196,6 +196,18 @@ test "\"both A and B\" isn't taken for four turns" with scenarios {
   with_tool(() => expect_refusal(run_command(arguments, input: input), 2, advice: "turn A B"))
 }
 
+test "a wait for a timer that isn't named isn't taken for a plain wait" with scenarios {
+  (arguments, input) = each(
+    ("mark 4 7 -m 1 -t 7", "turn both\nwait for the timers to run out"),
+    ("mark 4 7 -m 1 -t 4", "turn both\nwait for the timers to run out"),
+    ("mark 4 7 -m 2 -t 8", "turn both, wait for A\nturn A, wait for the timer to run out"),
+    ("mark 4 7 -m 1 -t 7", "turn both\nwait for #2"),
+    ("mark 4 7 -m 1 -t 7", "turn both\nwait for\n7."),
+    ("mark 7 4 -m 1 -t 4", "turn both\nWait for the timer. A timer runs out."),
+  )
+  with_tool(() => expect_refusal(run_command(arguments, input: input), line_number: 2))
+}
+
 test "a comment ends with its line, however the line ends" with scenarios {
   end = each("\r", "\u{2028}")
   with_tool(() => {
