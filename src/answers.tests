@@ -147,6 +147,13 @@ fn sentences() -> List<Sentence> {
     ])
   }
 
+  // These mean some timer in particular, or all of them, and not just the next to run out.
+  for name in ["the timer", "the timers", "timers"] {
+    for lead in ["Wait for", "Wait until", "Wait. Then", "Wait for B and"] {
+      all.append([loose("{lead} {name}", none), loose("{lead} {name} runs out", none)])
+    }
+  }
+
   all
 }
 
@@ -163,6 +170,17 @@ test "an answer is read as the pupil meant it, or else refused at a line that is
       expect (text, some(actions)) == (text, first.followed_by(second))
     }
   }
+}
+
+test "a wait is only for the next timer if it doesn't begin to say what it's for" {
+  lead = each("for", "until", "for the", "until timer", "out", "to run out")
+  lost_name = each("", "#2", "\n7.", "\n2)")
+  expect complaint("wait {lead} {lost_name}\nstop").starts_with("1: ")
+}
+
+test "with just one timer, a wait needn't name it" {
+  expect tidied(each("wait for the timer", "Wait until the timer runs out."), 1) == "wait"
+  expect complaint("wait for\n7.", 1).starts_with("1: ")
 }
 
 test "a separator beside a letter that isn't ASCII doesn't cut it" {
