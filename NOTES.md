@@ -4,12 +4,8 @@
 - **Should more wording be refused?** Rules 7 and 8 suggest so, but the owner asked for the two limits
   in README.md, and for all other answers to stay as they are. So these are still read, perhaps not
   as they were meant:
-  - `wait for the timers to run out` waits only for the next one.
   - `turn A for B` turns both.
   - `wait, run B` is a wait for B.
-  - `Wait for the timer. A timer runs out.` is a wait for A, since "timer" comes before the "A".
-  - `wait for #2`, or `wait for` with `7.` on the next line, is a plain `wait`, since the rest is
-    taken for a comment or a step number.
 
 ## Rules that must always hold
 1. Every puzzle on my worksheet can be solved within the move limit, and its key is such a solution.

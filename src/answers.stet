@@ -188,6 +188,8 @@ fn Word.is_filler(self) -> Bool {
 
 fn Word.belongs_to_wait(self) -> Bool { @text is "until" | "run" | "runs" | "out" }
 
+fn Word.calls_for_a_name(self) -> Bool { @text is "for" | "timer" | "timers" or @belongs_to_wait() }
+
 fn Word.means_every_timer(self, timer_count: Int) -> Bool {
   @text == "all" or (@text == "both" and timer_count == 2)
 }
@@ -221,7 +223,17 @@ fn parse_action(verb: Word, phrase: [Word], timer_count: Int) -> Action {
     }
     "wait" => {
       expect_no_more(operands, after: 1)
-      if operands.first() is some(word) { parse_wait(word, phrase, timer_count) } else { :wait }
+      wait: Action = if operands.first() is some(word) {
+        parse_wait(word, phrase, timer_count)
+      } else {
+        :wait
+      }
+
+      if unnamed_timer(phrase, timer_count) is some(word) {
+        fail word.unreadable("say which timer to wait for, as in: wait for A, or just: wait")
+      }
+
+      wait
     }
     "start" | "stop" => {
       expect_no_more(operands, after: 0)
@@ -263,6 +275,22 @@ fn parse_wait(word: Word, phrase: [Word], timer_count: Int) -> Action {
   fail word.unreadable(
     "wait for a timer's letter or a length of time, as in: wait for A, or: wait 4:00"
   )
+}
+
+// Returns a word of a wait that speaks of some timer without giving its letter.
+fn unnamed_timer(phrase: [Word], timer_count: Int) -> Word? {
+  if timer_count == 1 and phrase.any(word => word.text == "timer") { return none }
+
+  name_at = phrase.find_where(word => not word.is_filler())
+    else return phrase.first_where(word => word.calls_for_a_name())
+
+  // One "timer" may go with the letter, as in "timer A" or "the A timer".
+  label_at = if phrase.get(name_at - 1)?.text is some("timer") { name_at - 1 } else { name_at + 1 }
+  for at, word in phrase {
+    if word.text == "timers" or (word.text == "timer" and at != label_at) { return word }
+  }
+
+  none
 }
 
 fn parse_timers(names: [Word], timer_count: Int) -> List<Timer> {
