@@ -208,6 +208,16 @@ test "a wait for a timer that isn't named isn't taken for a plain wait" with sce
   with_tool(() => expect_refusal(run_command(arguments, input: input), line_number: 2))
 }
 
+test "a timer that's only mentioned isn't turned or waited for" with scenarios {
+  (arguments, input) = each(
+    ("mark 4 7 -m 1 -t 4", "start\nturn A for B, wait"),
+    ("mark 4 7 -m 2 -t 11", "turn A\nwait, run B, wait"),
+    ("mark 4 7 -m 2 -t 11", "turn A\nwait, then B, wait"),
+    ("mark 4 7 -m 2 -t 7", "turn both\nwait, run B"),
+  )
+  with_tool(() => expect_refusal(run_command(arguments, input: input), line_number: 2))
+}
+
 test "a comment ends with its line, however the line ends" with scenarios {
   end = each("\r", "\u{2028}")
   with_tool(() => {
