@@ -172,6 +172,29 @@ test "an answer is read as the pupil meant it, or else refused at a line that is
   }
 }
 
+// These two try every word that's left out, so a new one has to be listed here or be refused.
+test "a turn only takes in a timer across words that continue a list" {
+  link = each(filler_words)
+  text = "flip B {link} {each("A", "the A timer")}"
+  if link is "and" | "then" | "the" | "timer" | "timers" | "over" {
+    expect tidied(text) == "turn B A"
+  } else {
+    expect complaint(text) != "none"
+  }
+}
+
+test "a wait only takes in a timer that it's for, or that's said to run out" {
+  link = each(filler_words)
+  ending = each("", "runs out")
+  text = "wait {link} B {ending}"
+  if link is "for" | "until" | "out" | "the" | "timer"
+      or (link is "and" | "then" and ending == "runs out") {
+    expect tidied(text) == "wait for B"
+  } else {
+    expect complaint(text) != "none"
+  }
+}
+
 test "a wait is only for the next timer if it doesn't begin to say what it's for" {
   lead = each("for", "until", "for the", "until timer", "out", "to run out")
   lost_name = each("", "#2", "\n7.", "\n2)")
