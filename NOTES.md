@@ -1,11 +1,7 @@
 # Notes
 
 ## Open questions about the spec
-- **Should more wording be refused?** Rules 7 and 8 suggest so, but the owner asked for the two limits
-  in README.md, and for all other answers to stay as they are. So these are still read, perhaps not
-  as they were meant:
-  - `turn A for B` turns both.
-  - `wait, run B` is a wait for B.
+None.
 
 ## Rules that must always hold
 1. Every puzzle on my worksheet can be solved within the move limit, and its key is such a solution.

@@ -68,6 +68,8 @@ Wording that could be misread is refused, with the line, and the answer isn't ma
 - "both" or "all" can't share a step with letters, as in `turn both A and B`. Write `turn A B`.
 - A wait can't speak of a timer without giving its letter, as in `wait for the timers to run out`, or
   `wait for` with nothing after it. `wait for the timer` is only read if the puzzle has just one.
+- A timer has to be plainly part of its step, so `turn A for B`, `wait, run B` and `wait, then B` are
+  refused. Write `turn B` or `wait for B`.
 
 The exit code is 0 for success, 1 for a wrong answer, 2 for bad options or an answer that can't be
 read, 3 if output was lost, and 4 if `explore` stopped because its search grew large.

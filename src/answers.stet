@@ -188,6 +188,10 @@ fn Word.is_filler(self) -> Bool {
 
 fn Word.belongs_to_wait(self) -> Bool { @text is "until" | "run" | "runs" | "out" }
 
+fn Word.continues_a_list(self) -> Bool {
+  @text is "and" | "then" | "the" | "timer" | "timers" | "over"
+}
+
 fn Word.calls_for_a_name(self) -> Bool { @text is "for" | "timer" | "timers" or @belongs_to_wait() }
 
 fn Word.means_every_timer(self, timer_count: Int) -> Bool {
@@ -219,7 +223,9 @@ fn parse_action(verb: Word, phrase: [Word], timer_count: Int) -> Action {
         fail verb.unreadable("say which timers to turn, as in: turn A B")
       }
 
-      :turn(parse_timers(operands, timer_count))
+      timers = parse_timers(operands, timer_count)
+      expect_names_linked(phrase, word => word.continues_a_list())
+      :turn(timers)
     }
     "wait" => {
       expect_no_more(operands, after: 1)
@@ -229,10 +235,7 @@ fn parse_action(verb: Word, phrase: [Word], timer_count: Int) -> Action {
         :wait
       }
 
-      if unnamed_timer(phrase, timer_count) is some(word) {
-        fail word.unreadable("say which timer to wait for, as in: wait for A, or just: wait")
-      }
-
+      expect_clear_wait(phrase, timer_count)
       wait
     }
     "start" | "stop" => {
@@ -274,6 +277,29 @@ fn parse_wait(word: Word, phrase: [Word], timer_count: Int) -> Action {
   if is_length and times.parse(word.text) is some(time) { return :wait_time(time) }
   fail word.unreadable(
     "wait for a timer's letter or a length of time, as in: wait for A, or: wait 4:00"
+  )
+}
+
+fn expect_clear_wait(phrase: [Word], timer_count: Int) {
+  if unnamed_timer(phrase, timer_count) is some(word) {
+    fail word.unreadable("say which timer to wait for, as in: wait for A, or just: wait")
+  }
+
+  // "Wait. Then B runs out" is a wait for B, but "wait, then B" may mean to turn it.
+  is_said_to_run_out = phrase.any(word => word.text == "runs")
+  expect_names_linked(phrase, word => {
+    word.text is "for" | "until" | "out" | "the" | "timer"
+      or (word.text is "and" | "then" and is_said_to_run_out)
+  })
+}
+
+// Fails if a word that isn't a link comes before a name, which may then be no part of this step.
+fn expect_names_linked(phrase: [Word], is_link: fn(Word) -> Bool) {
+  last = phrase.find_last_where(word => not word.is_filler()) else return
+  word = phrase[..last].first_where(word => word.is_filler() and not is_link(word)) else return
+  fail word.unreadable(
+    "\"{word.text}\" leaves it unclear what to do with \"{phrase[last].text}\". "
+      + "Give it a step of its own, as in: turn A, or: wait for A"
   )
 }
 

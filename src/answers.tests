@@ -49,7 +49,8 @@ test "a wait's words are refused in any other step, and before the first" {
   before = each("", "A", "turn A", "flip", "wait, turn B", "wait for A, start", "wait, stop")
   expect complaint("{before}\n{word}\nout, wait")
     == "2: \"{word.lower_ascii()}\" can only be part of a wait, as in: wait for A"
-  expect tidied("turn A  # {word}\nwait\n{word} B") == "turn A, wait for B"
+  expect tidied("turn A  # {word}\nwait for B\n{word}") == "turn A, wait for B"
+  expect tidied("wait\n{each("until", "OUT")} B") == "wait for B"
 }
 
 test "\"a timer\" is refused wherever it stands, at the line of its \"a\"" {
