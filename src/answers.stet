@@ -341,7 +341,7 @@ fn parse_timers(names: [Word], timer_count: Int) -> List<Timer> {
     invariant every timer: Timer { timers.count_of(timer) <= times_named(timer, names[..done]) }
 
     if word.means_every_timer(timer_count) {
-      fail word.unreadable("give either \"{word.text}\" or the timers' letters, as in: turn A B")
+      fail word.unreadable("write just \"turn {word.text}\", or only letters, as in: turn A B")
     }
 
     timers.push(parse_timer(word, timer_count))

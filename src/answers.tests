@@ -28,8 +28,7 @@ test "says which line it can't read, and why" {
   expect complaint("shake B") == "1: expected turn, wait, start or stop, but found \"shake\""
   expect complaint("turn C") == "1: expected a timer (A, B), but found \"c\""
   expect complaint("turn both", 3) == "1: expected a timer (A, B, C), but found \"both\""
-  expect complaint("turn A\nall")
-    == "2: give either \"all\" or the timers' letters, as in: turn A B"
+  expect complaint("turn A\nall") == "2: write just \"turn all\", or only letters, as in: turn A B"
   expect complaint("turn\nwait") == "1: say which timers to turn, as in: turn A B"
   expect complaint("wait for A and B") == "1: expected turn, wait, start or stop, but found \"b\""
   expect complaint("start A") == "1: expected turn, wait, start or stop, but found \"a\""
