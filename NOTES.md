@@ -1,7 +1,17 @@
 # Notes
 
 ## Open questions about the spec
-None.
+- **Should `#` before a digit be refused?** Comments may say anything, so it begins one. Then
+  `turn A and #2` turns only A, `wait #2` is a plain `wait`, and an answer whose lines are numbered
+  `#1`, `#2` has no steps, and is marked wrong. Refusing it would also refuse a heading like `#3 Ada`.
+- **Should these be refused too?** Each is read, perhaps not as it was meant. The same words can be
+  part of a right answer, which would then be refused as well.
+  - `start the timers` starts the timing, and turns nothing.
+  - `wait for a run out` and `wait for a stop` wait for A.
+  - `turn A and the timer` turns only A.
+  - `wait`, with just `7.` on the next line, is a plain `wait`, since that's taken for a step number.
+- **Should the list say that it leaves out durations over 999999:59?** Rule 3 suggests so, but it
+  still says "In all". It takes something like `explore 4 --moves 1000000` to get there.
 
 ## Rules that must always hold
 1. Every puzzle on my worksheet can be solved within the move limit, and its key is such a solution.

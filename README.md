@@ -31,7 +31,8 @@ turns it covered. `--max-turns N` makes it go that far instead, whatever memory 
     sandtimer worksheet 4 7 --moves 4 --key > key.txt
 
 A sheet has ten puzzles of up to seven turns, graded from Warm-up to Fiendish. `--puzzles N` and
-`--max-turns N` change those numbers. The same options always give the same sheet.
+`--max-turns N` change those numbers, and here too the search goes that far whatever memory it takes.
+The same options always give the same sheet.
 
 ## Mark an answer
 
@@ -107,8 +108,9 @@ program stops unless it's correct, in the stated turns.
 
 **Only tested:**
 - That a well-written answer is read and not refused, on generated answers in several layouts.
-- That the words mean what the pupil meant. Pairs of sample sentences are read as meant or refused,
-  and NOTES.md lists wording that can still be misread.
+- That the words mean what the pupil meant, and that the other unclear wording above is refused.
+  Pairs of sample sentences are read as meant or refused, and NOTES.md lists wording that can still
+  be misread.
 - How many puzzles a sheet has, and which are picked.
 - The printed pages, including the line that says a list stops short. For generated timers, the
   list, the sheet and the key are read back and compared with a model that tries every solution, and
