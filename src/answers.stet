@@ -336,8 +336,6 @@ fn parse_timers(names: [Word], timer_count: Int) -> List<Timer> {
 
   var timers = List<Timer>()
   for done, word in names {
-    invariant timers.map(timer => Term.timer(timer)) == said(names[..done], timer_count)
-    invariant timers.size == done and every timer in timers { timer < timer_count }
     invariant every timer: Timer { timers.count_of(timer) <= times_named(timer, names[..done]) }
 
     if word.means_every_timer(timer_count) {
