@@ -218,6 +218,23 @@ test "a timer that's only mentioned isn't turned or waited for" with scenarios {
   with_tool(() => expect_refusal(run_command(arguments, input: input), line_number: 2))
 }
 
+test "\"start the timers\" isn't taken for starting the timing" with scenarios {
+  (arguments, input, line_number) = each(
+    (
+      mark_nine,
+      "Start the timers. Wait for A. Turn A. Wait for B. Turn B.\nWait for A. Turn B. Wait for B.\n",
+      1,
+    ),
+    (
+      "mark 4 --moves 2 --target 8",
+      "# Ada\n1. START THE TIMER\n2. wait for A\n3. turn A\n4. wait for A\n",
+      2,
+    ),
+  )
+  advice = each("turn A", "start timing")
+  with_tool(() => expect_refusal(run_command(arguments, input: input), line_number, advice))
+}
+
 test "a comment ends with its line, however the line ends" with scenarios {
   end = each("\r", "\u{2028}")
   with_tool(() => {
