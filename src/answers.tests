@@ -130,6 +130,7 @@ fn sentences() -> List<Sentence> {
       loose("Then {name.text} runs out", [wait]),
       loose("Until {name.text} runs out, wait", [wait]),
       loose("Run {name.text}", [turn]),
+      loose("Start {name.text}", [turn]),
       loose("Turn A until {name.text}", [:turn([0]), wait]),
       loose("Flip B for {name.text} to run out", [:turn([1]), wait]),
       loose("Turn {name.text} until the timer runs out", [turn, wait]),
@@ -149,7 +150,9 @@ fn sentences() -> List<Sentence> {
 
   // These mean some timer in particular, or all of them, and not just the next to run out.
   for name in ["the timer", "the timers", "timers"] {
-    for lead in ["Wait for", "Wait until", "Wait. Then", "Wait for B and"] {
+    for lead in [
+      "Wait for", "Wait until", "Wait. Then", "Wait for B and", "Start", "Start timing",
+    ] {
       all.append([loose("{lead} {name}", none), loose("{lead} {name} runs out", none)])
     }
   }
@@ -172,7 +175,7 @@ test "an answer is read as the pupil meant it, or else refused at a line that is
   }
 }
 
-// These two try every word that's left out, so a new one has to be listed here or be refused.
+// These three try every word that's left out, so a new one has to be listed here or be refused.
 test "a turn only takes in a timer across words that continue a list" {
   link = each(filler_words)
   text = "flip B {link} {each("A", "the A timer")}"
@@ -192,6 +195,18 @@ test "a wait only takes in a timer that it's for, or that's said to run out" {
     expect tidied(text) == "wait for B"
   } else {
     expect complaint(text) != "none"
+  }
+}
+
+test "a start is only read if it can mean nothing but the timing" {
+  words: List<Text> = [each(filler_words), each(filler_words)]
+  text =
+    "turn timer B, start {words.join(" ")}, wait for timer B, stop the {each("timer", "timers")}"
+  timer_count = each(2, 3)
+  if words.all(word => word is "and" | "then" | "the" | "over" | "for" | "to" | "timing") {
+    expect tidied(text, timer_count) == "turn B, start, wait for B, stop"
+  } else {
+    expect complaint(text, timer_count) != "none"
   }
 }
 

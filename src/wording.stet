@@ -116,11 +116,17 @@ pub spec fn names_real_timers(action: Action, timer_count: Int) -> Bool {
   }
 }
 
-// Says whether the words have neither of the first two wordings that README.md lists as refused.
+// Says whether the words have none of the first three wordings that README.md lists as refused.
 pub spec fn is_clear(words: [List<u8>]) -> Bool {
   every at, word in words {
-    (not is_about_running_out(word) or ends_in_a_wait(words[..at])) and not is_any_timer(words, at)
+    (not is_about_running_out(word) or ends_in_a_wait(words[..at]))
+      and not is_any_timer(words, at)
+      and not starts_a_timer(words, at)
   }
+}
+
+spec fn is_verb(word: [u8]) -> Bool {
+  word == "turn" or word == "flip" or word == "wait" or word == "start" or word == "stop"
 }
 
 spec fn is_about_running_out(word: [u8]) -> Bool {
@@ -130,8 +136,7 @@ spec fn is_about_running_out(word: [u8]) -> Bool {
 // Says whether the last verb is "wait".
 pub spec fn ends_in_a_wait(words: [List<u8>]) -> Bool {
   last = words.last() else return false
-  if last == "turn" or last == "flip" or last == "start" or last == "stop" { return false }
-  last == "wait" or ends_in_a_wait(words[..words.size - 1])
+  if is_verb(last) { last == "wait" } else { ends_in_a_wait(words[..words.size - 1]) }
 }
 
 spec fn is_any_timer(words: [List<u8>], at: Int) -> Bool {
@@ -139,4 +144,14 @@ spec fn is_any_timer(words: [List<u8>], at: Int) -> Bool {
     and words[at] == "a"
     and words[at + 1] == "timer"
     and (at == 0 or (words[at - 1] != "the" and words[at - 1] != "timer"))
+}
+
+// Says whether a "start" step begins here, and has the word "timer" or "timers" in it.
+spec fn starts_a_timer(words: [List<u8>], at: Int) -> Bool {
+  0 <= at < words.size
+    and words[at] == "start"
+    and any later in at + 1..words.size {
+      (words[later] == "timer" or words[later] == "timers")
+        and every between in at + 1..later { not is_verb(words[between]) }
+    }
 }
