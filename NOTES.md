@@ -6,7 +6,6 @@
   `#1`, `#2` has no steps, and is marked wrong. Refusing it would also refuse a heading like `#3 Ada`.
 - **Should these be refused too?** Each is read, perhaps not as it was meant. The same words can be
   part of a right answer, which would then be refused as well.
-  - `start the timers` starts the timing, and turns nothing.
   - `wait for a run out` and `wait for a stop` wait for A.
   - `turn A and the timer` turns only A.
   - `wait`, with just `7.` on the next line, is a plain `wait`, since that's taken for a step number.
@@ -26,6 +25,8 @@
 7. The replay never shows a timer being turned, or waited for, that the pupil didn't ask for.
 8. An answer that could be misread is refused, and is marked neither right nor wrong.
 9. A worksheet never sets the same duration twice.
+10. An answer with "timer" or "timers" in a `start` step is marked neither right nor wrong.
+11. An answer written in just the words that the sheet teaches is read, and so is every key.
 
 ## Other rules
 - A turn is one timer turned over, and a move is all the turns at one moment. Waiting is free.
@@ -41,8 +42,9 @@
 - A line, and so a comment, ends at any of Unicode's line endings, such as a carriage return alone.
 - A comma, a full stop or a new line doesn't end a step or part "a" from "timer", so
   `turn A, timer B` is refused. Only the next turn, flip, wait, start or stop ends a step.
-- If an answer has either of the first two wordings that README.md lists as refused, the message is
-  about the first of them, even if there's some other mistake on an earlier line.
+- If an answer has any of the first three wordings that README.md lists as refused, the message is
+  about the first of them, even if there's some other mistake on an earlier line. A `start` step
+  counts from its beginning, so `start a timer` gets the message about `start`.
 - The grades are Warm-up (1 or 2 turns), Steady (3 or 4), Tricky (5 or 6) and Fiendish (7 or more).
 - A worksheet spreads its puzzles evenly over the numbers of turns, and always has one of the
   hardest. It prefers those whose key turns a running timer, and then the quickest. A timer's own

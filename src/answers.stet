@@ -84,8 +84,7 @@ fn parse_steps(words: [Word], timer_count: Int) -> List<Action> {
     verb = words[at]
     if actions.last() is some(:stop) { fail verb.unreadable("nothing can come after stop") }
 
-    rest = words[at + 1..]
-    phrase = rest[..rest.find_where(word => word.is_verb()) else rest.size]
+    phrase = up_to_next_verb(words[at + 1..])
     action = parse_action(verb, phrase, timer_count)
     if action is :start {
       if has_started { fail verb.unreadable("the timing has already been started") }
@@ -98,6 +97,10 @@ fn parse_steps(words: [Word], timer_count: Int) -> List<Action> {
   }
 
   actions
+}
+
+fn up_to_next_verb(words: [Word]) -> [Word] {
+  words[..words.find_where(word => word.is_verb()) else words.size]
 }
 
 // Leaves out comments, the numbers of steps and punctuation.
@@ -159,6 +162,7 @@ fn expect_clear_wording(words: [Word]) {
     invariant is_in_wait == wording.ends_in_a_wait(texts(words)[..at])
 
     if word.is_verb() { is_in_wait = word.text == "wait" }
+    if word.text == "start" { expect_only_timing(up_to_next_verb(words[at + 1..])) }
     if word.belongs_to_wait() and not is_in_wait {
       fail word.unreadable("\"{word.text}\" can only be part of a wait, as in: wait for A")
     }
@@ -169,6 +173,14 @@ fn expect_clear_wording(words: [Word]) {
       )
     }
   }
+}
+
+fn expect_only_timing(phrase: [Word]) {
+  word = phrase.first_where(word => word.text is "timer" | "timers") else return
+  fail word.unreadable(
+    "\"start\" with \"{word.text}\" could mean turning or timing. "
+      + "Say which, as in: turn A, or: start timing"
+  )
 }
 
 // The "a" of "a timer" may not be a letter, but in "the A timer" and "timer A, timer B" it is.

@@ -52,8 +52,8 @@ test "a wait's words are refused in any other step, and before the first" {
   expect tidied("wait\n{each("until", "OUT")} B") == "wait for B"
 }
 
-test "\"a timer\" is refused wherever it stands, at the line of its \"a\"" {
-  before = each("", "turn", "turn B and", "wait for", "start", "stop", "wait for  # the")
+test "\"a timer\" is refused outside a start, at the line of its \"a\"" {
+  before = each("", "turn", "turn B and", "wait for", "stop", "wait for  # the")
   words = each("a timer", "A TIMER", "A, timer B", "a  # which?\n\n3. timer")
   expect complaint("{before}\n{words}")
     == "2: \"a timer\" could mean any timer. Give just its letter, as in: turn A, or: wait for A"
@@ -65,7 +65,22 @@ test "\"a timer\" is read after \"the\" or \"timer\"" {
   expect tidied(each("turn timer A, timer B", "turn A and timer B")) == "turn A B"
 }
 
+test "a start that speaks of a timer is refused at that word's line, whatever else is in it" {
+  lead = each("", "the", "timing.", "a", "A,", "both", "to run the", "a  # which?")
+  word = each("timer", "TIMERS")
+  expect complaint("turn A\nStart {lead}\n\n3. {word} {each("", "B")}\nwait", each(1..=3))
+    == "4: \"start\" with \"{word.lower_ascii()}\" could mean turning or timing. "
+      + "Say which, as in: turn A, or: start timing"
+}
+
+test "a timer that's spoken of outside a start doesn't make it unclear" {
+  expect tidied("turn the timer A, start # the timer\nwait for the timer, stop the timer", 1)
+    == "turn A, start, wait, stop"
+}
+
 test "of several unclear wordings, the first is the one reported" {
+  expect complaint("start the timers\nturn a timer").starts_with("1: \"start\"")
+  expect complaint("turn a timer\nstart the timers").starts_with("1: \"a timer\"")
   expect complaint("turn a\ntimer until B runs out").starts_with("1: \"a timer\"")
   expect complaint("turn B until\na timer runs out").starts_with("1: \"until\"")
   expect complaint("turn B\nwhen A\nruns out").starts_with("3: \"runs\"")

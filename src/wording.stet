@@ -148,10 +148,8 @@ spec fn is_any_timer(words: [List<u8>], at: Int) -> Bool {
 
 // Says whether a "start" step begins here, and has the word "timer" or "timers" in it.
 spec fn starts_a_timer(words: [List<u8>], at: Int) -> Bool {
-  0 <= at < words.size
-    and words[at] == "start"
-    and any later in at + 1..words.size {
-      (words[later] == "timer" or words[later] == "timers")
-        and every between in at + 1..later { not is_verb(words[between]) }
-    }
+  0 <= at < words.size and words[at] == "start" and any later in at + 1..words.size {
+    (words[later] == "timer" or words[later] == "timers")
+      and every between in at + 1..later { not is_verb(words[between]) }
+  }
 }
