@@ -235,6 +235,40 @@ test "\"start the timers\" isn't taken for starting the timing" with scenarios {
   with_tool(() => expect_refusal(run_command(arguments, input: input), line_number, advice))
 }
 
+test "a \"#\" before a digit isn't taken for a comment" with scenarios {
+  (target, input, line_number) = each(
+    (7, "#1 turn B\n#2 wait for B\n", 1),
+    (7, "turn A and #2, wait for B\n", 1),
+    (4, "# 3 Ada\nturn A B\nwait #2\n", 3),
+    (4, "#3 Ada\nturn A, wait\n", 1),
+  )
+  with_tool(() => {
+    expect_refusal(run_command("mark 4 7 --moves 4 --target {target}", input: input), line_number)
+  })
+}
+
+test "a comment that has begun may say anything" with scenarios {
+  input = "# Ada, puzzle #3\nturn B # 1 turn\nstart timing\nwait for the B timer\nstop the timer\n"
+  with_tool(() => {
+    expect run_command("mark 4 7 --moves 4 --target 7", input: input) == CommandResult {
+      stdout: """
+        Measure 7:00.
+        Timers: A = 4:00, B = 7:00. At most 4 moves.
+
+        Step  Action      Clock  Timed  A top  A bottom  B top  B bottom
+                           0:00      -   0:00      4:00   0:00      7:00
+           1  turn B       0:00      -   0:00      4:00   7:00      0:00
+           2  start        0:00   0:00   0:00      4:00   7:00      0:00
+           3  wait for B   7:00   7:00   0:00      4:00   0:00      7:00
+           4  stop         7:00   7:00   0:00      4:00   0:00      7:00
+
+        Correct: 7:00 in 1 turn and 1 move.
+
+        """,
+    }
+  })
+}
+
 test "a comment ends with its line, however the line ends" with scenarios {
   end = each("\r", "\u{2028}")
   with_tool(() => {
