@@ -50,6 +50,11 @@ pub fn parse(text: Str, timer_count: Int) -> List<Action> {
   claim if succeeds { is_well_formed(result, timer_count) }
   claim if not wording.is_clear(written) { fails }
 
+  // Nothing is left out as a comment that could be the number of a step or a timer.
+  claim if succeeds {
+    every line in wording.lines_in(text) { not wording.has_hash_number(line) }
+  }
+
   words = split_words(text)
   expect_clear_wording(words)
   proof says_its_texts(words, timer_count)

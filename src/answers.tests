@@ -314,3 +314,33 @@ test "a well-formed answer is read, however it's laid out" (
 
   expect parse(text, timer_count) == answer
 }
+
+// A pupil may write "#" for "number", of a step or of a timer, as well as to begin a comment.
+type HashUse = unused | comment | step_number | timer_number
+
+test "an answer that has a \"#\" is read in full, or refused where it first stands for a number" (
+  steps: List<Action>,
+  hash_uses: [HashUse; 4],
+  end: LineEnd,
+) {
+  answer = well_formed(steps, 3)
+  var text = "", numbered_lines = List<Int>()
+  for index, action in answer {
+    step = action.written()
+    line = match hash_uses[index % 4] {
+      :unused => step
+      :comment => "{step} # {index + 1}, not #{index}"
+      :step_number => "#{index + 1} {step}"
+      :timer_number => step.replace("A", "#1").replace("B", "#2").replace("C", "#3")
+    }
+
+    if not line.starts_with(step) { numbered_lines.push(index + 1) }
+    text.add("{line}{end.text}")
+  }
+
+  if numbered_lines.first() is some(line_number) {
+    expect complaint(text, 3).starts_with("{line_number}: ")
+  } else {
+    expect parse(text, 3) == answer
+  }
+}

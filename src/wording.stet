@@ -30,6 +30,12 @@ pub spec fn words_on(line: [u8]) -> List<List<u8>> {
     .filter(word => word.size > 0)
 }
 
+// Says whether a line's first "#" has a digit just after it, and so may not begin a comment.
+pub spec fn has_hash_number(line: [u8]) -> Bool {
+  after = line.find_or_end('#') + 1
+  after < line.size and '0' <= line[after] <= '9'
+}
+
 // Leaves out a number that begins a line, if a full stop or a bracket follows it.
 pub spec fn after_number(line: [u8]) -> [u8] {
   end = line.find_where(byte => byte is '.' | ')') else return line
