@@ -1,9 +1,6 @@
 # Notes
 
 ## Open questions about the spec
-- **Should `#` before a digit be refused?** Comments may say anything, so it begins one. Then
-  `turn A and #2` turns only A, `wait #2` is a plain `wait`, and an answer whose lines are numbered
-  `#1`, `#2` has no steps, and is marked wrong. Refusing it would also refuse a heading like `#3 Ada`.
 - **Should these be refused too?** Each is read, perhaps not as it was meant. The same words can be
   part of a right answer, which would then be refused as well.
   - `wait for a run out` and `wait for a stop` wait for A.
@@ -25,7 +22,8 @@
 7. The replay never shows a timer being turned, or waited for, that the pupil didn't ask for.
 8. An answer that could be misread is refused, and is marked neither right nor wrong.
 9. A worksheet never sets the same duration twice.
-10. An answer with "timer" or "timers" in a `start` step is marked neither right nor wrong.
+10. An answer is marked neither right nor wrong if it has "timer" or "timers" in a `start` step, or a
+    digit straight after a line's first `#`.
 11. An answer written in just the words that the sheet teaches is read, and so is every key.
 
 ## Other rules
@@ -42,7 +40,7 @@
 - A line, and so a comment, ends at any of Unicode's line endings, such as a carriage return alone.
 - A comma, a full stop or a new line doesn't end a step or part "a" from "timer", so
   `turn A, timer B` is refused. Only the next turn, flip, wait, start or stop ends a step.
-- If an answer has any of the first three wordings that README.md lists as refused, the message is
+- If an answer has any of the first four wordings that README.md lists as refused, the message is
   about the first of them, even if there's some other mistake on an earlier line. A `start` step
   counts from its beginning, so `start a timer` gets the message about `start`.
 - The grades are Warm-up (1 or 2 turns), Steady (3 or 4), Tricky (5 or 6) and Fiendish (7 or more).

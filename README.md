@@ -68,6 +68,9 @@ Wording that could be misread is refused, with the line, and the answer isn't ma
   Write `wait for A`, or `wait` for whichever runs out next.
 - A `start` step can't have the word "timer" or "timers", as in `start the timers`. Write `turn A`
   or `start timing`. `stop the timer` is fine.
+- A line's first `#` can't have a digit straight after it, as in `#1 turn B`, `wait #2` or `#3 Ada`.
+  Write `1. turn B`, `wait for B` or `# 3 Ada`. Once a comment has begun it may say anything, as in
+  `# Ada, puzzle #3`.
 - "both" or "all" can't share a step with letters, as in `turn both A and B`. Write `turn A B`.
 - A wait can't speak of a timer without giving its letter, as in `wait for the timers to run out`, or
   `wait for` with nothing after it. `wait for the timer` is only read if the puzzle has just one.
@@ -88,7 +91,7 @@ for any timers, move limit and answer, but say nothing of a run that crashes or 
   added or dropped, and only comments, step numbers, punctuation and words such as "the" are left
   out. It names only timers that are there, starts the timing once at most, and ends at any `stop`.
 - A step only turns a timer more than once if its letter was written that often.
-- The first three kinds of unclear wording above are always refused.
+- The first four kinds of unclear wording above are always refused.
 - After each step, the replay has the sand, clock, timing, turns and moves that the rules give, up
   to the first step that they don't allow. No sand is lost, a timer turns only when a step says so,
   and time passes only up to a moment when a timer runs out.

@@ -57,6 +57,7 @@ pub fn parse(text: Str, timer_count: Int) -> List<Action> {
 
   words = split_words(text)
   expect_clear_wording(words)
+  proof wording.keeps_each_hash(wording.lines_in(text))
   proof says_its_texts(words, timer_count)
   parse_steps(words, timer_count)
 }
@@ -131,7 +132,7 @@ spec fn texts(words: [Word]) -> List<List<u8>> { words.map(word => word.text.byt
 fn add_words(edit words: List<Word>, line: Str, line_number: Int) {
   claim texts(words) == texts(old words) + wording.words_on(line)
 
-  (before_comment, _) = line.cut('#')
+  (before_comment, comment) = line.cut('#')
   body = without_step_number(before_comment).lower_ascii()
   parts = body.bytes.split_where(byte => separators.has(byte))
   prove before_comment == line[..line.find_or_end('#')]
@@ -143,6 +144,9 @@ fn add_words(edit words: List<Word>, line: Str, line_number: Int) {
     text = part.utf8() else panic("a separator is never part of another character")
     words.push(Word { text, line_number })
   }
+
+  // "#2" may not be a comment. Its "#" is kept, to be refused in order with other unclear wording.
+  if comment?.bytes.first() is some('0'..='9') { words.push(Word { text: "#", line_number }) }
 }
 
 // Removes the "3." or "3)" from the front of a line.
@@ -158,13 +162,20 @@ fn without_step_number(line: Str) -> Str {
   line
 }
 
-// Fails at the first word whose meaning would be lost when the filler words are left out.
+// Fails at the first wording whose meaning would be lost with the comments and the filler words.
 fn expect_clear_wording(words: [Word]) {
   claim succeeds == wording.is_clear(texts(words))
 
   var is_in_wait = false
   for at, word in words {
     invariant is_in_wait == wording.ends_in_a_wait(texts(words)[..at])
+
+    if word.text == "#" {
+      fail word.unreadable(
+        "\"#\" before a digit could be a step, a timer or a comment. Number steps and name timers "
+          + "as in: 2. wait for A, or begin a comment with a space, as in: # 3 Ada"
+      )
+    }
 
     if word.is_verb() { is_in_wait = word.text == "wait" }
     if word.text == "start" { expect_only_timing(up_to_next_verb(words[at + 1..])) }

@@ -78,7 +78,21 @@ test "a timer that's spoken of outside a start doesn't make it unclear" {
     == "turn A, start, wait, stop"
 }
 
+test "a line is refused if any digit comes straight after its first \"#\"" {
+  before = each("", " ", "2. ", "wait", "turn A and ", "stop ")
+  expect complaint("turn B\n{before}#{each(0..=9)}{each("", " Ada", ":00 # late")}\nwait")
+    == "2: \"#\" before a digit could be a step, a timer or a comment. Number steps and name timers "
+      + "as in: 2. wait for A, or begin a comment with a space, as in: # 3 Ada"
+}
+
+test "any other \"#\" begins a comment" {
+  comment = each("#", "# 3", "#\t3", "##3", "#/", "#:", "#-3", "#\u{ff13}", "#Ada #3")
+  expect tidied("turn B {comment}\n2. wait") == "turn B, wait"
+}
+
 test "of several unclear wordings, the first is the one reported" {
+  expect complaint("#1 turn B\nturn a timer").starts_with("1: \"#\"")
+  expect complaint("turn a timer\n#2 wait").starts_with("1: \"a timer\"")
   expect complaint("start the timers\nturn a timer").starts_with("1: \"start\"")
   expect complaint("turn a timer\nstart the timers").starts_with("1: \"a timer\"")
   expect complaint("turn a\ntimer until B runs out").starts_with("1: \"a timer\"")

@@ -20,20 +20,25 @@ pub spec fn lines_in(text: Str) -> List<Str> {
     .lines()
 }
 
-// Returns the words on some lines, in lower case.
+// Returns the words on some lines, in lower case. A "#" that has a number after it is a word too.
 pub spec fn words_in(lines: [Str]) -> List<List<u8>> { lines.flat_map(line => words_on(line)) }
 
 pub spec fn words_on(line: [u8]) -> List<List<u8>> {
   body = after_number(line[..line.find_or_end('#')])
-  body.lower_ascii()
+  words = body.lower_ascii()
     .split_where(byte => byte is ' ' | '\t' | ',' | ';' | '.')
     .filter(word => word.size > 0)
+  if has_hash_number(line) { words + ["#".bytes] } else { words }
 }
 
 // Says whether a line's first "#" has a digit just after it, and so may not begin a comment.
 pub spec fn has_hash_number(line: [u8]) -> Bool {
   after = line.find_or_end('#') + 1
   after < line.size and '0' <= line[after] <= '9'
+}
+
+pub proof fn keeps_each_hash(lines: [Str]) {
+  claim if lines.any(line => has_hash_number(line)) { words_in(lines).has("#".bytes) }
 }
 
 // Leaves out a number that begins a line, if a full stop or a bracket follows it.
@@ -122,12 +127,13 @@ pub spec fn names_real_timers(action: Action, timer_count: Int) -> Bool {
   }
 }
 
-// Says whether the words have none of the first three wordings that README.md lists as refused.
+// Says whether the words have none of the first four wordings that README.md lists as refused.
 pub spec fn is_clear(words: [List<u8>]) -> Bool {
   every at, word in words {
     (not is_about_running_out(word) or ends_in_a_wait(words[..at]))
       and not is_any_timer(words, at)
       and not starts_a_timer(words, at)
+      and word != "#"
   }
 }
 
