@@ -87,6 +87,8 @@ answer does and when an answer is valid, and src/wording.stet says what each wor
 for any timers, move limit and answer, but say nothing of a run that crashes or runs out of memory.
 
 **Proved of marking:**
+- The text that's judged is just what was read from the answer's file or standard input, except that
+  bytes that aren't UTF-8 become the replacement character.
 - If an answer is read, its steps are just what its words say, in order. No step, timer or time is
   added or dropped, and only comments, step numbers, punctuation and words such as "the" are left
   out. It names only timers that are there, starts the timing once at most, and ends at any `stop`.

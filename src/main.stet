@@ -117,6 +117,18 @@ fn mark(lengths: Lengths, options: Mark) -> Outcome {
     }
   }
 
+  // What's judged is the very text that the pupil gave.
+  claim before answers.parse(text, _) {
+    any io.reader_or_stdin(path) returned opened {
+      path?.display() == options.answer?.path().display()
+        and any io.Reader.read_all(reader, _) returned given {
+          identical(reader, opened) and text == given.utf8_lossy()
+        }
+    }
+  }
+
+  claim io.Reader.read_all.calls.size <= 1
+
   written = io.reader_or_stdin(options.answer?.path()).read_all() catch e {
     return complain(:bad_input, "{e}")
   }

@@ -1,5 +1,5 @@
 // These tests run the real main on a simulated machine.
-import server/scenarios { CommandResult, run_command }
+import server/scenarios { CommandResult, run_command, write_file }
 
 const classic = "turn A B, wait, turn A, wait, turn B, wait, turn B, wait"
 const mark_nine = "mark 4 7 --moves 4 --target 9"
@@ -128,6 +128,50 @@ test "mark shows both bulbs of each timer after every step" with scenarios {
         """,
     }
   })
+}
+
+test "mark reads on past a semicolon" with scenarios {
+  with_tool(() => {
+    expect run_command("mark 4 7 --moves 1 --target 7", input: "turn B; wait for B\n")
+      == CommandResult {
+        stdout: """
+          Measure 7:00.
+          Timers: A = 4:00, B = 7:00. At most 1 move.
+
+          Step  Action      Clock  Timed  A top  A bottom  B top  B bottom
+                             0:00   0:00   0:00      4:00   0:00      7:00
+             1  turn B       0:00   0:00   0:00      4:00   7:00      0:00
+             2  wait for B   7:00   7:00   0:00      4:00   0:00      7:00
+
+          Correct: 7:00 in 1 turn and 1 move.
+
+          """,
+      }
+  })
+}
+
+test "each byte reaches the reader as it was given, from a file or standard input" with scenarios {
+  target = Time { seconds: 420 }
+  puzzle = Puzzle { lengths: [Time { seconds: 240 }, target], move_limit: 1, target }
+  is_in_file = each(false, true)
+  with_tool(
+    () => for byte in 0..=255 {
+      given = concat(["\nturn B", [u8(byte)], "wait for B"])
+      write_file("given.txt", given)
+      result = if is_in_file {
+        run_command("mark 4 7 -m 1 -t 7 --answer given.txt")
+      } else {
+        run_command("mark 4 7 -m 1 -t 7", input: given)
+      }
+
+      actions = answers.parse(given.utf8_lossy(), 2) catch e {
+        expect_refusal(result, e.line_number, advice: "{system.unquoted_line(e.reason)}")
+        continue
+      }
+
+      expect result.stdout == pages.marked_answer(puzzle, actions, marking.mark(puzzle, actions))
+    }
+  )
 }
 
 test "mark says what's wrong with an answer" with scenarios {
