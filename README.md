@@ -121,7 +121,7 @@ program stops unless it's correct, in the stated turns.
 - How many puzzles a sheet has, and which are picked.
 - The printed pages, including the line that says a list stops short. For generated timers, the
   list, the sheet and the key are read back and compared with a model that tries every solution, and
-  the replay's table with the replay.
+  the replay's table with the replay. Each rule on the sheet is tried on an answer that depends on it.
 - Reading the options, and the messages.
 
 The replay is also compared with a grain-by-grain model, as a second opinion on src/rules.stet.

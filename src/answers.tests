@@ -329,6 +329,28 @@ test "a well-formed answer is read, however it's laid out" (
   expect parse(text, timer_count) == answer
 }
 
+// Writes a step as the sheet teaches it, or in the words by which the sheet explains that.
+fn as_taught(action: Action, is_explained: Bool) -> Text {
+  match action {
+    :turn(timers) if is_explained =>
+      "turn timer {timers.map(timer => letters[timer]).join(" ")} over"
+    :wait_for(timer) if is_explained => "wait until timer {letters[timer]} runs out"
+    :start if is_explained => "start timing"
+    :stop if is_explained => "stop timing"
+    else => action.written()
+  }
+}
+
+test "an answer in the words that the sheet teaches is read" (
+  steps: List<Action>,
+  timer_count: TimerCount,
+  is_explained: [Bool; 4],
+) {
+  answer = well_formed(steps, timer_count)
+  written = List.filled_by(answer.size, at => as_taught(answer[at], is_explained[at % 4]))
+  expect parse(written.join(each(" ", ", ", "\n")), timer_count) == answer
+}
+
 // A pupil may write "#" for "number", of a step or of a timer, as well as to begin a comment.
 type HashUse = unused | comment | step_number | timer_number
 
