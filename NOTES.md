@@ -1,26 +1,21 @@
 # Notes
 
 ## Open questions about the spec
-- **Should these be refused too?** Each is read, perhaps not as it was meant. The same words can be
-  part of a right answer, which would then be refused as well.
-  - `wait for a run out` and `wait for a stop` wait for A.
-  - `turn A and the timer` turns only A.
-  - `wait`, with just `7.` on the next line, is a plain `wait`, since that's taken for a step number.
-- **Should the list say that it leaves out durations over 999999:59?** Rule 3 suggests so, but it
-  still says "In all". It takes something like `explore 4 --moves 1000000` to get there.
+None.
 
 ## Rules that must always hold
 1. Every puzzle on my worksheet can be solved within the move limit, and its key is such a solution.
 2. Nobody can solve a puzzle within the move limit in fewer turns than the worksheet says.
-3. If a duration can be measured, the list has it, and it has nothing else. A list that stops short
-   says so.
+3. If a duration of up to 999999:59 can be measured, the list has it, and it has nothing else. A list
+   that stops short of those says so.
 4. A valid answer is marked correct, even if it differs from the key or takes more turns.
 5. An answer is never marked correct if it measures the wrong time, takes too many moves, or acts at
    any moment but the start or when a timer runs out.
 6. The replay shows the sand as it would really be: a turn swaps the bulbs, it falls at a steady
    rate, and none is lost.
 7. The replay never shows a timer being turned, or waited for, that the pupil didn't ask for.
-8. An answer that could be misread is refused, and is marked neither right nor wrong.
+8. An answer that could be misread is refused, and is marked neither right nor wrong. This covers the
+   wording that README.md and these notes list as refused.
 9. A worksheet never sets the same duration twice.
 10. An answer is marked neither right nor wrong if it has "timer" or "timers" in a `start` step, or a
     digit straight after a line's first `#`.
@@ -31,8 +26,7 @@
 - The timing may start later than the first turn, so 4:00 and 7:00 can measure 3:00.
 - Every timer begins with all its sand in the bottom bulb, so setting it going costs a turn.
 - Turning takes no time, and a timer can't be paused on its side.
-- No timer or duration is longer than 999999:59, so that sums can't overflow. The list leaves out
-  longer durations without saying so.
+- No timer or duration is longer than 999999:59, so that sums can't overflow.
 - Waiting for a timer that's already empty takes no time. A plain `wait` with nothing running is wrong.
 - Every turn that's written counts, even one that's undone at once or comes after the last wait.
 - Besides the wording that README.md lists, rule 8 covers `wait for 4`, `wait until 7:00`, a second
@@ -49,3 +43,4 @@
   length is only set when nothing else is left.
 - If there are fewer puzzles than were asked for, the sheet has them all, a note on standard error
   says so, and the exit code is 0.
+- A closed pipe exits with 141, and `--help` to a full disk with 101, though other lost output gives 3.

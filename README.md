@@ -21,6 +21,8 @@ begin at any of those moments.
 
     In all, 24 durations can be measured.
 
+The list covers durations up to 999999:59, and leaves out longer ones without saying so.
+
 Three awkward timers, such as 3:07, 5:13 and 11:29, take a few seconds at ten moves, and each further
 move nearly triples that. So a search stops once it's large (about a gigabyte), and says how many
 turns it covered. `--max-turns N` makes it go that far instead, whatever memory it takes.
@@ -77,6 +79,13 @@ Wording that could be misread is refused, with the line, and the answer isn't ma
 - A timer has to be plainly part of its step, so `turn A for B`, `wait, run B` and `wait, then B` are
   refused. Write `turn B` or `wait for B`.
 
+The program reads a few set words, not English, so other wording may not be read as it was meant:
+- `wait for a run out` and `wait for a stop` wait for A.
+- `turn A and the timer` turns only A.
+- `wait`, with a lone `7.` on the line below, is a plain `wait`, since that's taken for a step number.
+
+The replay's Action column shows how an answer was read, so look there if a mark surprises you.
+
 The exit code is 0 for success, 1 for a wrong answer, 2 for bad options or an answer that can't be
 read, 3 if output was lost, and 4 if `explore` stopped because its search grew large.
 
@@ -114,10 +123,10 @@ mark goes. Its text is read back and marked like a pupil's answer before it's pr
 program stops unless it's correct, in the stated turns.
 
 **Only tested:**
-- That a well-written answer is read and not refused, on generated answers in several layouts.
+- That a well-written answer, such as one in the sheet's own words, is read and not refused, on
+  generated answers in several layouts.
 - That the words mean what the pupil meant, and that the other unclear wording above is refused.
-  Pairs of sample sentences are read as meant or refused, and NOTES.md lists wording that can still
-  be misread.
+  Pairs of sample sentences are read as meant or refused.
 - How many puzzles a sheet has, and which are picked.
 - The printed pages, including the line that says a list stops short. For generated timers, the
   list, the sheet and the key are read back and compared with a model that tries every solution, and

@@ -250,6 +250,13 @@ test "with just one timer, a wait needn't name it" {
   expect complaint("wait for\n7.", 1).starts_with("1: ")
 }
 
+test "README.md's examples of what isn't read as English are read as it says" {
+  expect tidied("wait for a run out") == "wait for A"
+  expect tidied("wait for a stop") == "wait for A, stop"
+  expect tidied("turn A and the timer") == "turn A"
+  expect tidied("wait\n7.") == "wait"
+}
+
 test "a separator beside a letter that isn't ASCII doesn't cut it" {
   expect complaint("turn A,é;ß.") == "1: expected a timer (A, B), but found \"é\""
 }

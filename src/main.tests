@@ -48,6 +48,13 @@ test "explore says when its list stops short" with scenarios {
   })
 }
 
+test "explore lists durations up to 999999:59, and no longer" with scenarios {
+  with_tool(() => {
+    expect run_command("explore 999999:59 --moves 3").stdout
+      .ends_with("\n\n1 turn:  999999:59\n\nIn all, 1 duration can be measured.\n")
+  })
+}
+
 test "a worksheet grades its puzzles, and gives nothing away" with scenarios {
   with_tool(() => {
     result = run_command("worksheet 4 7 --moves 4 --puzzles 2")
