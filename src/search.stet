@@ -125,7 +125,6 @@ proof fn is_covered(search: Search, plan: [Step]) {
 
     // A visit covers the front of the plan, and the last step has been tried from that visit.
     prove turns_in(plan) == turns_in(front) + last.turns()
-    prove moves_in(plan) == moves_in(front) + last.moves()
     is_covered(search, front)
   }
 }
