@@ -20,6 +20,10 @@ None.
 10. An answer is marked neither right nor wrong if it has "timer" or "timers" in a `start` step, or a
     digit straight after a line's first `#`.
 11. An answer written in just the words that the sheet teaches is read, and so is every key.
+12. `score` finds each answer right, wrong or refused just as `mark` would find it alone, for the
+    puzzle with that number on the printed sheet. One that's read but has no steps shows `-`.
+13. An answer gets 2 points exactly when it's correct and no correct answer has fewer turns.
+14. No step in a class file is dropped, or credited to another pupil or puzzle.
 
 ## Other rules
 - A turn is one timer turned over, and a move is all the turns at one moment. Waiting is free.
@@ -42,5 +46,14 @@ None.
   hardest. It prefers those whose key turns a running timer, and then the quickest. A timer's own
   length is only set when nothing else is left.
 - If there are fewer puzzles than were asked for, the sheet has them all, a note on standard error
-  says so, and the exit code is 0.
+  says so, and the exit code is 0. `score` gives the same note, and scores out of that shorter sheet.
+- The spaces before a heading may be tabs, any of Unicode's spaces, or characters that can't be seen,
+  such as the byte order mark of a file that was joined on. Otherwise one pupil's answers could go
+  to the pupil above.
+- A heading has no space before its colon, and just one between "Puzzle" and its digits.
+  `Puzzle 01:` is puzzle 1.
+- A name is all the rest of its line, even a `#` and what follows it.
+- A line such as `#1 turn B` isn't a comment outside an answer either, so the class file is refused.
+- In a class file, bytes that aren't UTF-8 become the replacement character before names are compared.
+- `score` prints control characters in a name or a reason as escapes, as `mark` does in its messages.
 - A closed pipe exits with 141, and `--help` to a full disk with 101, though other lost output gives 3.
