@@ -114,9 +114,7 @@ fn split_words(text: Str) -> List<Word> {
   claim texts(result) == wording.words_in(wording.lines_in(text))
 
   var words = List<Word>()
-  var plain: Text = text.trim_prefix("\u{feff}")
-  for ending in other_line_endings { plain = plain.replace(ending, "\n") }
-
+  plain = with_plain_endings(text)
   lines = plain.lines()
   for index, line in lines {
     invariant texts(words) == wording.words_in(lines[..index])
@@ -125,6 +123,13 @@ fn split_words(text: Str) -> List<Word> {
   }
 
   words
+}
+
+// Drops a byte order mark, and makes every line ending an LF.
+pub fn with_plain_endings(text: Str) -> Text {
+  var plain: Text = text.trim_prefix("\u{feff}")
+  for ending in other_line_endings { plain = plain.replace(ending, "\n") }
+  plain
 }
 
 spec fn texts(words: [Word]) -> List<List<u8>> { words.map(word => word.text.bytes) }

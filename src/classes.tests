@@ -1,0 +1,105 @@
+// Returns each answer as (name, puzzle, line number, text).
+fn answers_in(text: Str) -> List<(Text, Int, Int, Text)> {
+  parse(text, puzzle_count: 3).flat_map(pupil => {
+    pupil.answers.map((number, answer) => {
+      (copy pupil.name, number, answer.line_number, copy answer.text.trim_end())
+    })
+  })
+}
+
+fn names_in(text: Str) -> List<Text> { parse(text, puzzle_count: 3).map(pupil => copy pupil.name) }
+
+fn complaint(text: Str) -> Text {
+  _ = parse(text, puzzle_count: 3) catch e { return "{e.line_number}: {e.reason}" }
+  "none"
+}
+
+test "an answer runs from its colon to the next heading" {
+  text = """
+    # Logic club
+
+    Name: Ada
+    Puzzle 3: turn A, wait 4:00
+    # Name: Cy
+
+    1. Puzzle 2: stop
+    PUZZLE 01:wait
+    Name: Ben
+    Puzzle 3:
+    turn B
+    """
+  expect answers_in(text) == [
+    ("Ada", 3, 4, " turn A, wait 4:00\n# Name: Cy\n\n1. Puzzle 2: stop"),
+    ("Ada", 1, 8, "wait"),
+    ("Ben", 3, 10, "\nturn B"),
+  ]
+}
+
+test "a name is the rest of its line, trimmed, and only the very same name is a repeat" {
+  expect names_in("\u{feff}NAME:\t Mary  Anne\u{a0}\nname:Zoë: 4B # late\nName: Ada\nName: ada")
+    == ["Mary  Anne", "Zoë: 4B # late", "Ada", "ada"]
+}
+
+test "no space or unseen character hides a heading" {
+  lead = each("  ", "\t", "\u{a0}", "\u{3000}", "\u{feff}", " \u{200b} ")
+  expect answers_in("Name: Ada\nPuzzle 1:stop\n{lead}Name: Ben\n{lead}Puzzle 2:wait")
+    == [("Ada", 1, 2, "stop"), ("Ben", 2, 4, "wait")]
+}
+
+test "lines end as they do in an answer" {
+  end = each("\n", "\r\n", "\r", "\u{b}", "\u{c}", "\u{85}", "\u{2028}", "\u{2029}")
+  expect answers_in("# club{end}Name: Ada{end}{end}Puzzle 1:# hm{end}wait{end}Puzzle 2:stop{end}")
+    == [("Ada", 1, 4, "# hm\nwait"), ("Ada", 2, 6, "stop")]
+}
+
+test "a heading in any other form is refused, even inside an answer" {
+  heading = each(
+    "Name Ben",
+    "Name",
+    "Names: Ben",
+    "Name : Ben",
+    "name 2: Ben",
+    "Puzzle 2",
+    "Puzzle 2. wait 4:00",
+    "Puzzle: wait",
+    "Puzzle :",
+    "Puzzle2:",
+    "Puzzle  2:",
+    "Puzzle 2 :",
+    "Puzzle #2:",
+    "Puzzle +2:",
+    "Puzzle -2:",
+    "Puzzle 2a:",
+    "Puzzle two:",
+    "puzzled: wait",
+    "Puzzle 99999999999999999999:",
+  )
+  expect complaint("Name: Ada\nPuzzle 1: turn A\n{heading}\nwait")
+    == "3: write a heading as in \"Name: Ada\" or \"Puzzle 1:\""
+}
+
+test "says where each other mistake is" {
+  expect complaint("Name: Ada\nName:{each("", " \t", "\u{a0}")}") == "2: the name is empty"
+  expect complaint("Name: Ada\nName: Ben\nname:Ada ") == "3: there's already a pupil called \"Ada\""
+  expect complaint("Name: Ada\nPuzzle 1:\nPuzzle 2:\nPuzzle 01: wait")
+    == "4: \"Ada\" has already answered puzzle 1"
+  expect complaint("Name: Ada\nPuzzle 0:") == "2: puzzle 0 isn't on the sheet, which has 3 puzzles"
+  expect complaint("Name: Ada\nPuzzle 4:") == "2: puzzle 4 isn't on the sheet, which has 3 puzzles"
+  expect complaint("\nPuzzle 1:\nName: Ada") == "2: a name has to come first, as in: Name: Ada"
+}
+
+test "only blank lines and comments may be outside an answer" {
+  before = each("\n\n\n", "# club\nName: Ada\n\n", "Name: Ada\nPuzzle 1: wait\nName: Ben\n")
+  expect complaint("{before}{each("", " \t", "#", "  # 3 Ada", "##3", "#Name: Cy")}\n") == "none"
+  expect complaint("{before}{each("wait", "#1 turn B", " #3 Ada", "1.", ",", "the # end")}\n")
+    == "4: this isn't part of an answer. Begin one as in: Puzzle 1:"
+}
+
+test "of several mistakes, the first is the one reported" {
+  mistakes = ["Name:", "Name: Ada", "Name Ben", "Puzzle 4:", "wait"]
+  expect complaint("Name: Ada\n{each(mistakes)}\n{each(mistakes)}").starts_with("2: ")
+}
+
+test "no text makes it panic" (text: Text) {
+  _ = complaint(each("", "Name:", "Name: Ada\nPuzzle ", "Name: Ada\nPuzzle 1:") + text)
+}
