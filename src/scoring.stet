@@ -1,0 +1,59 @@
+// Gives points to a pupil's answers to a worksheet.
+import ./answers { Action, Unreadable }
+import ./classes { Answer, Pupil }
+import ./marking { Replay }
+import ./worksheets { Solved }
+
+pub const full_points = 2
+
+pub type Points = Int where 0 <= it <= full_points
+
+pub data Marked { actions: List<Action>, replay: Replay, points: Points }
+
+pub type Score =
+  | no_answer
+  | not_marked(Unreadable)  // with its line counted in the class file
+  | marked(Marked)
+
+// A pupil's score for each puzzle, in the sheet's order.
+pub data Card { name: Text, scores: List<Score> }
+
+pub fn card(pupil: Pupil, sheet: [Solved]) -> Card {
+  var scores = List<Score>()
+  for index, solved in sheet {
+    scores.push(
+      if pupil.answers.get(index + 1) is some(answer) { score(answer, solved) } else { :no_answer }
+    )
+  }
+
+  Card { name: pupil.name, scores }
+}
+
+fn score(answer: Answer, solved: Solved) -> Score {
+  actions = answers.parse(answer.text, solved.puzzle.lengths.size) catch e {
+    return :not_marked(Unreadable { ..e, line_number: answer.line_number + e.line_number - 1 })
+  }
+
+  if actions.is_empty() { return :no_answer }
+
+  replay = marking.mark(solved.puzzle, actions)
+  points = points_for(replay, solved.turns)
+  :marked(Marked { actions, replay, points })
+}
+
+fn points_for(replay: Replay, fewest_turns: Int) -> Points {
+  if replay.verdict is not :correct { return 0 }
+  if replay.end().turns == fewest_turns { full_points } else { 1 }
+}
+
+pub fn Score.points(self) -> Points {
+  if self is :marked(marked) { marked.points } else { 0 }
+}
+
+pub fn Score.is_correct(self) -> Bool {
+  self is :marked(marked) and marked.replay.verdict is :correct
+}
+
+pub fn Card.total(self) -> Int { @scores.sum(score => Int(score.points())) }
+
+pub fn Card.has_unmarked(self) -> Bool { @scores.any(score => score is :not_marked(_)) }
