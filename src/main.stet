@@ -3,17 +3,22 @@ import cli
 import io
 import system
 import ./answers
+import ./classes
 import ./marking { MoveLimit, Puzzle }
 import ./pages
 import ./rules
 import ./sand { Lengths }
+import ./scoring
 import ./search { Search }
 import ./times { Time }
-import ./worksheets
+import ./worksheets { Solved }
 
 // With three awkward timers, each further turn more than doubles the search. Unless it's told how
 // far to go, explore stops once the search is this large, and doesn't use up the machine's memory.
 const comfortable_visits = 3_000_000
+
+const default_puzzles = 10
+const default_max_turns = 7
 
 type Count = Int where it >= 1, "must be at least 1"
 
@@ -22,6 +27,7 @@ type Command =
   | explore(timers: Lengths, Explore)      // list the durations that can be measured
   | worksheet(timers: Lengths, Worksheet)  // print puzzles, graded by the turns that they need
   | mark(timers: Lengths, Mark)            // replay a written answer, and say whether it's correct
+  | score(timers: Lengths, Score)          // mark a whole class's answers to a worksheet
 
 data Explore {
   moves: MoveLimit,   // the most moments at which timers may be turned
@@ -29,16 +35,23 @@ data Explore {
 }
 
 data Worksheet {
-  moves: MoveLimit,      // the most moments at which timers may be turned
-  puzzles: Count = 10,   // how many puzzles to set
-  max_turns: Count = 7,  // the most turns that a puzzle may need
-  key: Bool,             // print the answers to that same worksheet
+  moves: MoveLimit,                      // the most moments at which timers may be turned
+  puzzles: Count = default_puzzles,      // how many puzzles to set
+  max_turns: Count = default_max_turns,  // the most turns that a puzzle may need
+  key: Bool,                             // print the answers to that same worksheet
 }
 
 data Mark {
   moves: MoveLimit,   // the most moments at which timers may be turned
   target: Time,       // the duration to measure
   answer: cli.File?,  // the written answer (default: standard input)
+}
+
+data Score {
+  moves: MoveLimit,                      // the most moments at which timers may be turned
+  puzzles: Count = default_puzzles,      // how many puzzles the worksheet was to set
+  max_turns: Count = default_max_turns,  // the most turns that a puzzle may need
+  class: cli.File?,                      // the pupils' names and answers (default: standard input)
 }
 
 Command is cli.Cli
@@ -52,12 +65,20 @@ Mark is cli.Cli {
   moves as "-m --moves N", target as "-t --target TIME", answer as "-a --answer FILE"
 }
 
+Score is cli.Cli {
+  moves as "-m --moves N",
+  puzzles as "-n --puzzles N",
+  max_turns as "--max-turns N",
+  class as "--class FILE"
+}
+
 table Outcome  | exit_code: u8 {
   success      | 0
   wrong_answer | 1
   bad_input    | 2
   lost_output  | 3
   cut_short    | 4
+  not_marked   | 5
 }
 
 fn main() -> u8 {
@@ -66,6 +87,7 @@ fn main() -> u8 {
     :explore(lengths, options) => explore(lengths, options)
     :worksheet(lengths, options) => worksheet(lengths, options)
     :mark(lengths, options) => mark(lengths, options)
+    :score(lengths, options) => score(lengths, options)
   }
 
   outcome.exit_code
@@ -96,15 +118,26 @@ fn worksheet(lengths: Lengths, options: Worksheet) -> Outcome {
     }
   }
 
-  var search = Search.new(lengths, options.moves)
-  search.run(options.max_turns, max_visits: none)
+  puzzles = set_puzzles(lengths, options.moves, options.puzzles, options.max_turns)
+  print(pages.worksheet(lengths, options.moves, puzzles, options.key), :success)
+}
 
-  puzzles = worksheets.choose(search, options.puzzles)
-  if puzzles.size < options.puzzles {
-    Log.line("sandtimer: these limits allow only {puzzles.size} of the {options.puzzles} puzzles")
+// Both `worksheet` and `score` get their sheet here, so that a puzzle has the same number in each.
+fn set_puzzles(
+  lengths: Lengths,
+  move_limit: MoveLimit,
+  count: Count,
+  max_turns: Count,
+) -> List<Solved> {
+  var search = Search.new(lengths, move_limit)
+  search.run(max_turns, max_visits: none)
+
+  puzzles = worksheets.choose(search, count)
+  if puzzles.size < count {
+    Log.line("sandtimer: these limits allow only {puzzles.size} of the {count} puzzles")
   }
 
-  print(pages.worksheet(lengths, options.moves, puzzles, options.key), :success)
+  puzzles
 }
 
 fn mark(lengths: Lengths, options: Mark) -> Outcome {
@@ -142,6 +175,25 @@ fn mark(lengths: Lengths, options: Mark) -> Outcome {
   replay = marking.mark(puzzle, actions)
   outcome: Outcome = if replay.verdict is :correct { :success } else { :wrong_answer }
   print(pages.marked_answer(puzzle, actions, replay), outcome)
+}
+
+fn score(lengths: Lengths, options: Score) -> Outcome {
+  written = io.reader_or_stdin(options.class?.path()).read_all() catch e {
+    return complain(:bad_input, "{e}")
+  }
+
+  sheet = set_puzzles(lengths, options.moves, options.puzzles, options.max_turns)
+  pupils = classes.parse(written.utf8_lossy(), sheet.size) catch e {
+    return complain(:bad_input, "line {e.line_number} of the class file: {e.reason}")
+  }
+
+  if pupils.is_empty() {
+    return complain(:bad_input, "the class file has no pupils. Begin each as in: Name: Ada")
+  }
+
+  cards = pupils.map(pupil => scoring.card(pupil, sheet))
+  outcome: Outcome = if cards.any(card => card.has_unmarked()) { :not_marked } else { :success }
+  print(pages.class_scores(lengths, options.moves, sheet, cards), outcome)
 }
 
 fn print(page: Str, outcome: Outcome) -> Outcome {

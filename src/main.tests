@@ -478,3 +478,158 @@ test "refuses bad timers, limits and targets" with scenarios {
   )
   with_tool(() => expect last_line(run_command(arguments)) == (2, ""))
 }
+
+const score_three = "score 4 7 --moves 4 --puzzles 3"
+
+const week_one = """
+  # Logic club
+  Name: Ada
+  Puzzle 1: turn A B, wait, start, wait
+  Puzzle 2: turn A B, wait, turn A, wait, start, turn B, wait for A
+  Puzzle 3: turn A, wait, turn A, wait
+
+  Name: Ben
+  Puzzle 2: turn A B, wait for A, turn A
+  wait for a timer to run out
+  Puzzle 1:
+  1. Turn both.
+  2. Wait until A runs out, then start timing.
+  3. Wait for B.
+
+  """
+
+test "score prints a table, and a note on each answer that falls short" with scenarios {
+  with_tool(() => {
+    write_file("week1.txt", week_one)
+    expect run_command("{score_three} --class week1.txt") == CommandResult {
+      exit_code: 5,
+      stdout: """
+        Timers: A = 4:00, B = 7:00. At most 4 moves.
+
+        Puzzle      1     2     3
+        Measure  3:00  1:00  9:00  Out of 6
+        Ada         2     1     0         3
+        Ben         2     ?     -        2?
+        Solved      2     1     0
+
+        Ada, puzzle 2: Correct: 1:00 in 4 turns and 3 moves. It can be done in 3 turns.
+        Ada, puzzle 3: Not correct: it measures 8:00, not 9:00.
+        Ben, puzzle 2: Not marked: line 9: "a timer" could mean any timer. Give just its letter, as in: turn A, or: wait for A
+
+        """,
+    }
+  })
+}
+
+test "score marks out of a sheet that's shorter than was asked for" with scenarios {
+  input = "  NAME:  Mary Anne Evans \r\n# absent on Monday\r\n"
+    + "puzzle 3: turn A, turn B, wait, start, wait\r\n"
+    + "puzzle 1: turn A, wait, start, turn A, wait\r\nPuzzle 2: # ran out of time\r\n"
+    + "name:Zoë\r\nPuzzle 1: turn both, wait\r\nPuzzle 2: turn B, wait 7:00\r\nPuzzle 3: wait\r\n"
+    + "Name: Cy\r\n"
+  with_tool(() => {
+    expect run_command("score 4 7 --moves 1", input: input) == CommandResult {
+      stderr: "sandtimer: these limits allow only 3 of the 10 puzzles\n",
+      stdout: """
+        Timers: A = 4:00, B = 7:00. At most 1 move.
+
+        Puzzle              1     2     3
+        Measure          4:00  7:00  3:00  Out of 6
+        Mary Anne Evans     0     -     2         2
+        Zoë                 1     2     0         3
+        Cy                  -     -     -         0
+        Solved              1     1     1
+
+        Mary Anne Evans, puzzle 1: Not correct: it measures 4:00, but in 2 moves, and the limit is 1.
+        Zoë, puzzle 1: Correct: 4:00 in 2 turns and 1 move. It can be done in 1 turn.
+        Zoë, puzzle 3: Not correct: step 1 says "wait", but no timer is running.
+
+        """,
+    }
+
+    refused = run_command("score 4 7 --moves 1", input: "Name: Ada\nPuzzle 4: wait")
+    expect (refused.exit_code, refused.stdout) == (2, "") and refused.stderr.contains("line 2 ")
+  })
+}
+
+test "score ends with its table if there's nothing to note" with scenarios {
+  input = """
+    Name: Di
+    Puzzle 1: turn A B, wait for A, start, wait for B, stop
+    Puzzle 2: turn B C, wait for B, start, turn B, wait for C, turn B, wait for B
+    """
+  with_tool(() => {
+    expect run_command("score 2:30 4 7 --moves 3 --puzzles 2", input: input) == CommandResult {
+      stdout: """
+        Timers: A = 2:30, B = 4:00, C = 7:00. At most 3 moves.
+
+        Puzzle      1     2
+        Measure  1:30  6:00  Out of 4
+        Di          2     2         4
+        Solved      1     1
+
+        """,
+    }
+  })
+}
+
+test "score refuses a class file at its first mistake" with scenarios {
+  (input, line_number) = each(
+    ("Name: Ada\nPuzzle 1: turn A B, wait, start, wait\nName Ben\nPuzzle 2: turn A, wait\n", 3),
+    ("Name: Ada\nPuzzle 3: spin A\n\nPuzzle 4: turn A, wait\nPuzzle 3: turn B, wait\n", 4),
+  )
+  with_tool(() => {
+    result = run_command(score_three, input: input)
+    expect (result.exit_code, result.stdout) == (2, "")
+    expect result.stderr.starts_with("sandtimer: line {line_number} of the class file: ")
+  })
+}
+
+test "score refuses a class file that's missing or has no pupils" with scenarios {
+  with_tool(() => {
+    expect run_command(score_three, input: each("", "# Logic club\n\n")) == CommandResult {
+      exit_code: 2,
+      stderr: "sandtimer: the class file has no pupils. Begin each as in: Name: Ada\n",
+    }
+
+    expect run_command("{score_three} --class x", input: week_one)
+      == CommandResult { exit_code: 2, stderr: "sandtimer: \"x\": no such file or folder\n" }
+  })
+}
+
+test "score lines up wide names, and prints no control character of a pupil's" with scenarios {
+  input = "Name: 山田 太郎\nName: Al\u{1b}[A\nPuzzle 1: turn \u{1b}[2J"
+  with_tool(() => {
+    expect run_command("score 4 -m 1 -n 1", input: input).stdout == """
+      Timers: A = 4:00. At most 1 move.
+
+      Puzzle        1
+      Measure    4:00  Out of 2
+      山田 太郎     -         0
+      Al\\x1b[A      ?        0?
+      Solved        0
+
+      Al\\x1b[A, puzzle 1: Not marked: line 3: expected a timer (A), but found "\\x1b[2j"
+
+      """
+  })
+}
+
+test "the printed key gets full points, with the same options" with scenarios {
+  options = each("4 7 -m 4", "2:30 -m 12", "3 3 -m 10 -n 4", "0:45 2:20 5 -m 5 -n 12 --max-turns 4")
+  with_tool(() => {
+    var input = "Name: Key\n", targets = List<Text>()
+    for paragraph in run_command("worksheet {options} --key").stdout.split_text("\n\n") {
+      (question, some(key)) = paragraph.cut('\n') else continue
+      [number, "Measure", target, ..] = question.words().list()[..] else continue
+      input.add("Puzzle {number.trim_suffix(".")}: {key}\n")
+      targets.push(target.trim_suffix("."))
+    }
+
+    result = run_command("score {options}", input: input)
+    rows = result.stdout.lines().map(line => line.words().list().join(" "))
+    expect result.exit_code == 0 and targets.size >= 4
+    expect rows[3] == "Measure {targets.join(" ")} Out of {2 * targets.size}"
+    expect rows[4] == "Key {"2 ".repeat(targets.size)}{2 * targets.size}"
+  })
+}

@@ -1,8 +1,10 @@
 // The text that each command prints.
+import system
 import unicode
-import ./answers { Action }
+import ./answers { Action, Unreadable }
 import ./marking { Foul, Puzzle, Replay, Scene }
 import ./sand { Lengths, letters }
+import ./scoring { Card, Score, full_points }
 import ./search { Search }
 import ./times
 import ./worksheets { Solved }
@@ -161,3 +163,72 @@ table explain(foul: Foul) -> Str {
   :nothing_running  => "no timer is running"
   :nothing_runs_out => "no timer runs out just then, so nobody could tell when to go on"
 }
+
+pub fn class_scores(lengths: Lengths, move_limit: Int, sheet: [Solved], cards: [Card]) -> Text {
+  var notes = ""
+  for card in cards {
+    for index, score in card.scores {
+      text = note(score, sheet[index]) else continue
+      notes.add("{printable(card.name)}, puzzle {index + 1}: {text}\n")
+    }
+  }
+
+  page = "{equipment(lengths, move_limit)}\n\n{score_table(sheet, cards)}"
+  if notes.is_empty() { page } else { "{page}\n{notes}" }
+}
+
+fn score_table(sheet: [Solved], cards: [Card]) -> Text {
+  var numbers: List<Text> = ["Puzzle"], targets: List<Text> = ["Measure"]
+  var solved_counts: List<Text> = ["Solved"]
+  for index, solved in sheet {
+    numbers.push("{index + 1}")
+    targets.push("{solved.puzzle.target}")
+    solved_counts.push("{cards.count(card => card.scores[index].is_correct())}")
+  }
+
+  targets.push("Out of {full_points * sheet.size}")
+
+  var rows: List<List<Text>> = [numbers, targets]
+  for card in cards {
+    rows.push([printable(card.name)] + card.scores.map(score => cell(score)) + [total(card)])
+  }
+
+  rows.push(solved_counts)
+
+  var alignments = List.filled(sheet.size + 2, unicode.Align.right)
+  alignments[0] = :left
+  unicode.format_table(rows, alignments)
+}
+
+fn cell(score: Score) -> Text {
+  match score {
+    :no_answer => "-"
+    :not_marked(_) => "?"
+    :marked(marked) => "{marked.points}"
+  }
+}
+
+fn total(card: Card) -> Text { "{card.total()}{if card.has_unmarked() { "?" } else { "" }}" }
+
+// Says why an answer didn't get full points.
+fn note(score: Score, solved: Solved) -> Text? {
+  match score {
+    :no_answer => none
+    :not_marked(mistake) => not_marked(mistake)
+    :marked(marked) => {
+      if marked.points == full_points { return none }
+
+      text = verdict(solved.puzzle, marked.actions, marked.replay)
+      if not score.is_correct() { return text }
+      "{text} It can be done in {solved.turns.with_noun("turn", "turns")}."
+    }
+  }
+}
+
+fn not_marked(mistake: Unreadable) -> Text {
+  "Not marked: line {mistake.line_number}: {printable(mistake.reason)}"
+}
+
+// Escapes control characters as `mark` does in a message, so that a pupil's text can't hide or
+// rewrite any marks on a terminal.
+fn printable(text: Str) -> Text { "{system.unquoted_line(text)}" }
