@@ -8,7 +8,7 @@ import ./marking { MoveLimit, Puzzle }
 import ./pages
 import ./rules
 import ./sand { Lengths }
-import ./scoring
+import ./scoring { Card }
 import ./search { Search }
 import ./times { Time }
 import ./worksheets { Solved }
@@ -48,10 +48,11 @@ data Mark {
 }
 
 data Score {
-  moves: MoveLimit,                      // the most moments at which timers may be turned
-  puzzles: Count = default_puzzles,      // how many puzzles the worksheet was to set
+  moves: MoveLimit,  // the most moments at which timers may be turned
+  puzzles: Count = default_puzzles,  // how many puzzles the worksheet was to set
   max_turns: Count = default_max_turns,  // the most turns that a puzzle may need
-  class: cli.File?,                      // the pupils' names and answers (default: standard input)
+  class: cli.File?,  // the pupils' names and answers (default: standard input)
+  pupil: Text?,  // print this pupil's page to hand back, in place of the table
 }
 
 Command is cli.Cli
@@ -69,7 +70,8 @@ Score is cli.Cli {
   moves as "-m --moves N",
   puzzles as "-n --puzzles N",
   max_turns as "--max-turns N",
-  class as "--class FILE"
+  class as "--class FILE",
+  pupil as "--pupil NAME"
 }
 
 table Outcome  | exit_code: u8 {
@@ -191,9 +193,19 @@ fn score(lengths: Lengths, options: Score) -> Outcome {
     return complain(:bad_input, "the class file has no pupils. Begin each as in: Name: Ada")
   }
 
+  if options.pupil is some(name) {
+    pupil = pupils.first_where(pupil => pupil.name == name)
+      else return complain(:bad_input, "the class file has no pupil called \"{name}\"")
+    card = scoring.card(pupil, sheet)
+    return print(pages.pupil_scores(sheet, card), outcome_of([card]))
+  }
+
   cards = pupils.map(pupil => scoring.card(pupil, sheet))
-  outcome: Outcome = if cards.any(card => card.has_unmarked()) { :not_marked } else { :success }
-  print(pages.class_scores(lengths, options.moves, sheet, cards), outcome)
+  print(pages.class_scores(lengths, options.moves, sheet, cards), outcome_of(cards))
+}
+
+fn outcome_of(printed: [Card]) -> Outcome {
+  if printed.any(card => card.has_unmarked()) { :not_marked } else { :success }
 }
 
 fn print(page: Str, outcome: Outcome) -> Outcome {

@@ -633,3 +633,95 @@ test "the printed key gets full points, with the same options" with scenarios {
     expect rows[4] == "Key {"2 ".repeat(targets.size)}{2 * targets.size}"
   })
 }
+
+test "a pupil's page has each replay, or says why there's none" with scenarios {
+  with_tool(() => {
+    write_file("week1.txt", week_one)
+    expect run_command("{score_three} --class week1.txt --pupil Ben") == CommandResult {
+      exit_code: 5,
+      stdout: """
+        Name: Ben
+
+        Puzzle 1: 2 points
+        Measure 3:00.
+        Timers: A = 4:00, B = 7:00. At most 4 moves.
+
+        Step  Action      Clock  Timed  A top  A bottom  B top  B bottom
+                           0:00      -   0:00      4:00   0:00      7:00
+           1  turn A B     0:00      -   4:00      0:00   7:00      0:00
+           2  wait for A   4:00      -   0:00      4:00   3:00      4:00
+           3  start        4:00   0:00   0:00      4:00   3:00      4:00
+           4  wait for B   7:00   3:00   0:00      4:00   0:00      7:00
+
+        Correct: 3:00 in 2 turns and 1 move.
+
+        Puzzle 2: Not marked: line 9: "a timer" could mean any timer. Give just its letter, as in: turn A, or: wait for A
+
+        Puzzle 3: No answer
+
+        Total: 2? out of 6
+
+        """,
+    }
+  })
+}
+
+test "a pupil's page exits with 0 if only another pupil's answer isn't marked" with scenarios {
+  input = """
+    Name: Ada
+    Puzzle 1: turn A A, turn A B, wait, start, wait
+    Puzzle 2: turn A, wait 1:00
+    Name: Ben
+    Puzzle 1: spin A
+    """
+  with_tool(() => {
+    expect run_command("score 4 7 --moves 4 --puzzles 2 --max-turns 3 --pupil Ada", input: input)
+      == CommandResult {
+        stdout: """
+          Name: Ada
+
+          Puzzle 1: 1 point
+          Measure 3:00.
+          Timers: A = 4:00, B = 7:00. At most 4 moves.
+
+          Step  Action    Clock  Timed  A top  A bottom  B top  B bottom
+                           0:00      -   0:00      4:00   0:00      7:00
+             1  turn A A   0:00      -   0:00      4:00   0:00      7:00
+             2  turn A B   0:00      -   4:00      0:00   7:00      0:00
+             3  wait       4:00      -   0:00      4:00   3:00      4:00
+             4  start      4:00   0:00   0:00      4:00   3:00      4:00
+             5  wait       7:00   3:00   0:00      4:00   0:00      7:00
+
+          Correct: 3:00 in 4 turns and 1 move.
+
+          Puzzle 2: 0 points
+          Measure 1:00.
+          Timers: A = 4:00, B = 7:00. At most 4 moves.
+
+          Step  Action  Clock  Timed  A top  A bottom  B top  B bottom
+                         0:00   0:00   0:00      4:00   0:00      7:00
+             1  turn A   0:00   0:00   4:00      0:00   0:00      7:00
+
+          Not correct: step 2 says "wait 1:00", but no timer runs out just then, so nobody could tell when to go on.
+
+          Total: 1 out of 4
+
+          """,
+      }
+  })
+}
+
+test "a pupil's page needs their exact name, and a class file with no mistake" with scenarios {
+  name = each("ada", "Ad", "Ada ", "Cy", "")
+  with_tool(() => {
+    expect run_command("{score_three} --pupil '{name}'", input: week_one) == CommandResult {
+      exit_code: 2,
+      stderr: "sandtimer: the class file has no pupil called \"{name}\"\n",
+    }
+
+    input = "Name: Ada\nPuzzle 1: turn A B, wait, start\nName: Ben\nwait\nPuzzle 1: turn A, wait\n"
+    result = run_command("{score_three} --pupil Ada", input: input)
+    expect (result.exit_code, result.stdout) == (2, "")
+    expect result.stderr.starts_with("sandtimer: line 4 of the class file: ")
+  })
+}

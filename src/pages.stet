@@ -177,6 +177,22 @@ pub fn class_scores(lengths: Lengths, move_limit: Int, sheet: [Solved], cards: [
   if notes.is_empty() { page } else { "{page}\n{notes}" }
 }
 
+pub fn pupil_scores(sheet: [Solved], card: Card) -> Text {
+  var page = "Name: {printable(card.name)}\n\n"
+  for index, score in card.scores {
+    shown = match score {
+      :no_answer => "No answer\n"
+      :not_marked(mistake) => "{not_marked(mistake)}\n"
+      :marked(marked) => "{marked.points.with_noun("point", "points")}\n"
+        + marked_answer(sheet[index].puzzle, marked.actions, marked.replay)
+    }
+
+    page.add("Puzzle {index + 1}: {shown}\n")
+  }
+
+  page + "Total: {total(card)} out of {full_points * sheet.size}\n"
+}
+
 fn score_table(sheet: [Solved], cards: [Card]) -> Text {
   var numbers: List<Text> = ["Puzzle"], targets: List<Text> = ["Measure"]
   var solved_counts: List<Text> = ["Solved"]
