@@ -24,3 +24,17 @@ test "$(grep -c 'It can be done' out)" = 1170
 awk 'BEGIN { for (i = 0; i < 100000; i++) print "turn A, wait" }' > answer
 "$PROGRAM" mark 0:01 --moves 100000 --target 1666:40 < answer > out
 grep -qF 'Correct: 1666:40 in 100,000 turns' out
+
+{ printf 'Name: Ada\nPuzzle 1:\n'; cat answer; } > class
+"$PROGRAM" score 0:01 --moves 1 --pupil Ada < class > out 2> err
+grep -qF 'Not correct: it measures 1666:40, not 0:01.' out
+
+awk 'BEGIN {
+  for (i = 0; i < 50000; i++) {
+    print "Name: Pupil " i
+    print "Puzzle 1: turn A B, wait, start, wait\nPuzzle 2: turn A, wait\nPuzzle 3: stop"
+  }
+}' > class
+"$PROGRAM" score 4 7 --moves 4 --puzzles 3 < class > out
+grep -qE '^Solved +50000 +0 +0$' out
+test "$(grep -c 'Not correct' out)" = 100000
