@@ -131,6 +131,10 @@ fn set_puzzles(
   count: Count,
   max_turns: Count,
 ) -> List<Solved> {
+  claim every solved in result {
+    solved.puzzle.lengths == lengths and solved.puzzle.move_limit == move_limit
+  }
+
   var search = Search.new(lengths, move_limit)
   search.run(max_turns, max_visits: none)
 
@@ -180,6 +184,43 @@ fn mark(lengths: Lengths, options: Mark) -> Outcome {
 }
 
 fn score(lengths: Lengths, options: Score) -> Outcome {
+  // The sheet is the one that `worksheet` sets for these options.
+  claim before set_puzzles(timers, move_limit, count, max_turns) {
+    timers == lengths
+      and move_limit == options.moves
+      and count == options.puzzles
+      and max_turns == options.max_turns
+  }
+
+  // What's marked is the very text that the teacher gave.
+  claim before classes.parse(text, puzzle_count) {
+    (any set_puzzles(_) returned puzzles { puzzle_count == puzzles.size })
+      and any io.reader_or_stdin(path) returned opened {
+        path?.display() == options.class?.path().display()
+          and any io.Reader.read_all(reader, _) returned given {
+            identical(reader, opened) and text == given.utf8_lossy()
+          }
+      }
+  }
+
+  claim io.Reader.read_all.calls.size <= 1
+
+  // The table has every pupil's own scores, in order, and a page has those of the pupil named.
+  claim before pages.class_scores(_, _, listed, shown) {
+    (any set_puzzles(_) returned puzzles { identical(listed, puzzles) })
+      and any classes.parse(_) returned class {
+        shown.size == class.size
+          and every index, card in shown { card.is_fair(class[index], listed) }
+      }
+  }
+
+  claim before pages.pupil_scores(listed, shown) {
+    (any set_puzzles(_) returned puzzles { identical(listed, puzzles) })
+      and any classes.parse(_) returned class {
+        any named in class { options.pupil == named.name and shown.is_fair(named, listed) }
+      }
+  }
+
   written = io.reader_or_stdin(options.class?.path()).read_all() catch e {
     return complain(:bad_input, "{e}")
   }

@@ -131,6 +131,13 @@ pub spec fn turns_written(answer: [Action]) -> Int {
   answer.sum(action => if action is :turn(timers) { timers.size } else { 0 })
 }
 
+// Says whether no valid answer has fewer turns than this.
+pub spec fn needs_turns(puzzle: Puzzle, turns: Int) -> Bool {
+  every answer: List<Action> {
+    if is_valid(answer, puzzle) { turns_written(answer) >= turns }
+  }
+}
+
 pub proof fn counts_every_turn(lengths: Lengths, answer: [Action]) {
   claim if played(lengths, answer) is some(end) { end.turns == turns_written(answer) }
 }

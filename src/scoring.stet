@@ -1,7 +1,8 @@
 // Gives points to a pupil's answers to a worksheet.
 import ./answers { Action, Unreadable }
 import ./classes { Answer, Pupil }
-import ./marking { Replay }
+import ./marking { Puzzle, Replay }
+import ./rules { is_valid, needs_turns, turns_written }
 import ./worksheets { Solved }
 
 pub const full_points = 2
@@ -18,7 +19,37 @@ pub type Score =
 // A pupil's score for each puzzle, in the sheet's order.
 pub data Card { name: Text, scores: List<Score> }
 
+// Says whether each score is for what this pupil wrote under that puzzle's number.
+pub spec fn Card.is_fair(self, pupil: Pupil, sheet: [Solved]) -> Bool {
+  @name == pupil.name and @scores.size == sheet.size and every index, score in @scores {
+    if pupil.answers.get(index + 1) is some(answer) {
+      score.is_fair(answer.text, sheet[index].puzzle)
+    } else {
+      score is :no_answer
+    }
+  }
+}
+
+// Says whether a text was read and judged as `mark` would do it, and has the points it deserves.
+// This goes by the rules alone, and not by the turns that the sheet states.
+spec fn Score.is_fair(self, text: Str, puzzle: Puzzle) -> Bool {
+  if answers.parse(text, puzzle.lengths.size) returns actions {
+    if actions.size == 0 { return self is :no_answer }
+
+    is_correct = is_valid(actions, puzzle)
+    self is :marked(marked)
+      and marked.actions == actions
+      and (marked.replay.verdict is :correct) == is_correct
+      and (marked.points > 0) == is_correct
+      and (marked.points == 2) == (is_correct and needs_turns(puzzle, turns_written(actions)))
+  } else {
+    self is :not_marked(_)
+  }
+}
+
 pub fn card(pupil: Pupil, sheet: [Solved]) -> Card {
+  claim result.is_fair(pupil, sheet)
+
   var scores = List<Score>()
   for index, solved in sheet {
     scores.push(
@@ -30,6 +61,8 @@ pub fn card(pupil: Pupil, sheet: [Solved]) -> Card {
 }
 
 fn score(answer: Answer, solved: Solved) -> Score {
+  claim result.is_fair(answer.text, solved.puzzle)
+
   actions = answers.parse(answer.text, solved.puzzle.lengths.size) catch e {
     return :not_marked(Unreadable { ..e, line_number: answer.line_number + e.line_number - 1 })
   }
@@ -37,6 +70,7 @@ fn score(answer: Answer, solved: Solved) -> Score {
   if actions.is_empty() { return :no_answer }
 
   replay = marking.mark(solved.puzzle, actions)
+  proof rules.counts_every_turn(solved.puzzle.lengths, actions)
   points = points_for(replay, solved.turns)
   :marked(Marked { actions, replay, points })
 }

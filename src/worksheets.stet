@@ -15,6 +15,11 @@ pub type Solved {
   has_early_turn: Bool,  // whether the key turns a timer that's still running
   total_seconds: Int,    // including any wait before the timing starts
 }
+  // Some valid answer has just these turns, and none has fewer.
+  claim any answer: List<Action> {
+    is_valid(answer, @puzzle) and turns_written(answer) == @turns
+  }
+  claim rules.needs_turns(@puzzle, @turns)
 
 // Says whether `mark` would read the key, and find it correct in the stated turns.
 spec fn Solved.has_right_key(self) -> Bool {
@@ -107,6 +112,7 @@ fn most_interesting(search: Search, turns: Int) -> List<Solved> {
 fn check(puzzle: Puzzle, turns: Int, answer: [Action]) -> Solved {
   // The steps are right already, so only a slip in their wording could fail the check.
   proved require is_valid(answer, puzzle) and turns_written(answer) == turns
+  proved require rules.needs_turns(puzzle, turns)
   claim result.puzzle == puzzle and result.turns == turns
   claim result.has_right_key()
 
