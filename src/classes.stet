@@ -1,12 +1,12 @@
 // Class files, which have each pupil's name and then their answers to a worksheet.
 import unicode
 import ./answers { Unreadable }
+import ./wording
 
 // What a pupil wrote for one puzzle, from the colon of its heading up to the next heading.
 pub data Answer { line_number: Int, text: Text }
 
 pub data Pupil {
-  line_number: Int,
   name: Text,
   answers: Map<Int, Answer>,  // by the puzzle's number
 }
@@ -21,11 +21,28 @@ type Line =
 // Reads the pupils in order, for a sheet of this many puzzles, or fails at the first mistake. The
 // answers are only set apart here, so one that can't be read is no mistake in the file.
 pub fn parse(text: Str, puzzle_count: Int) -> List<Pupil> {
+  spec written = wording.lines_in(text)
+
+  // No pupil, answer or line of writing is dropped, or goes to anyone else.
+  claim if succeeds {
+    every at in 0..written.size { is_kept(written, at, result) }
+  }
+
+  // No pupil or answer is made up, and each answer is to a puzzle on the sheet.
+  claim if succeeds { result.size == count_names(written) }
+  claim if succeeds { has_only_own_answers(result, written, puzzle_count) }
+
   plain = answers.with_plain_endings(text)
   lines = plain.lines()
 
   var pupils = List<Pupil>(), names = Set<Text>(), is_in_answer = false
   for at, line in lines {
+    invariant pupils.size == count_names(lines[..at])
+    invariant is_in_answer == ends_in_an_answer(lines[..at])
+    invariant every done in 0..at { is_kept(lines, done, pupils) }
+    invariant has_only_own_answers(pupils, lines, puzzle_count)
+
+    spec earlier = pupils
     line_number = at + 1
     match classify(line) {
       :name(name) => {
@@ -35,7 +52,8 @@ pub fn parse(text: Str, puzzle_count: Int) -> List<Pupil> {
         }
 
         names.add(name)
-        pupils.push(Pupil { line_number, name, answers: Map() })
+        pupils.push(Pupil { name, answers: Map() })
+        proof adding_a_pupil(lines, at, earlier, pupils, puzzle_count)
         is_in_answer = false
       }
       :puzzle(number, first_line) => {
@@ -43,6 +61,7 @@ pub fn parse(text: Str, puzzle_count: Int) -> List<Pupil> {
           pupils.last() else fail mistake(line_number, "a name has to come first, as in: Name: Ada")
         answer = Answer { line_number, text: up_to_next_heading(first_line, lines[at + 1..]) }
         pupil.add(number, answer, puzzle_count)
+        proof adding_an_answer(lines, at, earlier, pupils, number, puzzle_count)
         is_in_answer = true
       }
       :bad_heading => {
@@ -72,6 +91,8 @@ fn Pupil.add(edit self, number: Int, take answer: Answer, puzzle_count: Int) {
 }
 
 fn up_to_next_heading(first_line: Str, later: [Str]) -> Text {
+  claim is_whole(result, first_line, later)
+
   end = later.find_where(line => classify(line).is_heading()) else later.size
   first_line + "\n" + later[..end].join("\n")
 }
@@ -99,3 +120,100 @@ fn classify(line: Str) -> Line {
 
 // As in an answer, "#1" may be the number of a step.
 fn is_comment(text: Str) -> Bool { text.starts_with("#") and text.get(1) is not some('0'..='9') }
+
+// Says whether a line has gone to the pupil whose name was last given.
+spec fn is_kept(lines: [Str], at: Int, pupils: [Pupil]) -> Bool {
+  if not (0 <= at < lines.size) { return false }
+
+  owner = pupils.get(count_names(lines[..at + 1]) - 1)
+  match classify(lines[at]) {
+    :name(name) => owner is some(pupil) and pupil.name == name
+    :puzzle(number, _) => owner is some(pupil)
+      and pupil.answers.get(number) is some(answer)
+      and answer.line_number == at + 1
+    :bad_heading => false
+    :blank => true
+    :writing => ends_in_an_answer(lines[..at])
+  }
+}
+
+spec fn has_only_own_answers(pupils: [Pupil], lines: [Str], puzzle_count: Int) -> Bool {
+  every index, pupil in pupils {
+    every number, answer in pupil.answers {
+      1 <= number <= puzzle_count and is_own_answer(lines, index, number, answer)
+    }
+  }
+}
+
+// Says whether an answer is all that's under a heading for that puzzle, below that pupil's name.
+spec fn is_own_answer(lines: [Str], pupil_index: Int, number: Int, answer: Answer) -> Bool {
+  1 <= answer.line_number <= lines.size
+    and count_names(lines[..answer.line_number]) == pupil_index + 1
+    and classify(lines[answer.line_number - 1]) is :puzzle(headed, first_line)
+    and headed == number
+    and is_whole(answer.text, first_line, lines[answer.line_number..])
+}
+
+// Says whether a text has the first line and each later one, up to a heading or the end.
+spec fn is_whole(text: Str, first_line: Str, later: [Str]) -> Bool {
+  any end in 0..later.size + 1 {
+    text == first_line + "\n" + later[..end].join("\n")
+      and (every line in later[..end] { classify(line) is :blank | :writing })
+      and (end == later.size or classify(later[end]) is not :blank | :writing)
+  }
+}
+
+spec fn count_names(lines: [Str]) -> Int { lines.count(line => classify(line) is :name(_)) }
+
+// Says whether the last heading is a puzzle's.
+spec fn ends_in_an_answer(lines: [Str]) -> Bool {
+  last = lines.last() else return false
+  match classify(last) {
+    :puzzle(_, _) => true
+    :name(_) | :bad_heading => false
+    :blank | :writing => ends_in_an_answer(lines[..lines.size - 1])
+  }
+}
+
+proof fn adding_a_pupil(
+  lines: [Str],
+  at: Size,
+  before: [Pupil],
+  after: [Pupil],
+  puzzle_count: Int,
+) {
+  require at < lines.size and after.size == before.size + 1
+  require every index, pupil in before { identical(after[index], pupil) }
+  require after[before.size].answers.size == 0
+  require every done in 0..at { is_kept(lines, done, before) }
+  require has_only_own_answers(before, lines, puzzle_count)
+  claim every done in 0..at { is_kept(lines, done, after) }
+  claim has_only_own_answers(after, lines, puzzle_count)
+}
+
+proof fn adding_an_answer(
+  lines: [Str],
+  at: Size,
+  before: [Pupil],
+  after: [Pupil],
+  number: Int,
+  puzzle_count: Int,
+) {
+  spec last = before.size - 1
+
+  require at < lines.size and after.size == before.size and last >= 0
+  require every index in 0..last { identical(after[index], before[index]) }
+  require after[last].name == before[last].name and not before[last].answers.has(number)
+  require every other: Int {
+    other == number or after[last].answers.get(other) == before[last].answers.get(other)
+  }
+
+  require after[last].answers.get(number) is some(answer)
+    and is_own_answer(lines, last, number, answer)
+  require 1 <= number <= puzzle_count
+  require every done in 0..at { is_kept(lines, done, before) }
+  require has_only_own_answers(before, lines, puzzle_count)
+
+  claim every done in 0..at { is_kept(lines, done, after) }
+  claim has_only_own_answers(after, lines, puzzle_count)
+}
