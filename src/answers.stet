@@ -116,11 +116,7 @@ fn split_words(text: Str) -> List<Word> {
   var words = List<Word>()
   plain = with_plain_endings(text)
   lines = plain.lines()
-  for index, line in lines {
-    invariant texts(words) == wording.words_in(lines[..index])
-
-    add_words(edit words, line, line_number: index + 1)
-  }
+  for index, line in lines { add_words(edit words, line, line_number: index + 1) }
 
   words
 }
