@@ -86,8 +86,65 @@ The program reads a few set words, not English, so other wording may not be read
 
 The replay's Action column shows how an answer was read, so look there if a mark surprises you.
 
-The exit code is 0 for success, 1 for a wrong answer, 2 for bad options or an answer that can't be
-read, 3 if output was lost, and 4 if `explore` stopped because its search grew large.
+## Score a class
+
+Give `score` the same timers, `--moves`, `--puzzles` and `--max-turns` as you gave `worksheet`, and a
+class file, by `--class FILE` or on standard input.
+
+    $ cat week1.txt
+    Name: Ada
+    Puzzle 1: turn A B, wait, start, wait
+    Puzzle 2: turn A B, wait, turn A, wait, start, turn B, wait for A
+    Puzzle 3: turn A, wait, turn A, wait
+    Name: Ben
+    Puzzle 2: turn C
+    Puzzle 1: turn both, wait for A,
+    start, wait for B
+
+    $ sandtimer score 4 7 --moves 4 --puzzles 3 --class week1.txt
+    Timers: A = 4:00, B = 7:00. At most 4 moves.
+
+    Puzzle      1     2     3
+    Measure  3:00  1:00  9:00  Out of 6
+    Ada         2     1     0         3
+    Ben         2     ?     -        2?
+    Solved      2     1     0
+
+    Ada, puzzle 2: Correct: 1:00 in 4 turns and 3 moves. It can be done in 3 turns.
+    Ada, puzzle 3: Not correct: it measures 8:00, not 9:00.
+    Ben, puzzle 2: Not marked: line 6: expected a timer (A, B), but found "c"
+
+| Score | The answer |
+|-|-|
+| `2` | is correct, in the sheet's number of turns. |
+| `1` | is correct, in more turns. |
+| `0` | is wrong. |
+| `-` | is missing, or has no steps. |
+| `?` | would be refused by `mark`. The total has a `?` too, since it may yet rise. |
+
+"Solved" counts the correct answers. `--pupil NAME` prints a page to hand back in place of the table,
+with that pupil's points, all that `mark` prints for each answer, and the total. The name has to be
+exactly as it is in the file.
+
+A line that begins with "name" or "puzzle", in capitals or not and after any spaces, is a heading.
+`Name:` begins a pupil, whose name is the rest of that line, trimmed. `Puzzle N:` begins an answer,
+which runs to the next heading. Answers may come in any order. The whole file is refused if it has no
+pupils, or else, with the line of the first mistake, if it has:
+- a heading in any other form, or an empty name
+- exactly the same name twice, or the same puzzle twice for one pupil
+- a puzzle that isn't on the sheet, or that comes before any name
+- anything but blank lines and comments outside an answer
+
+## Exit codes
+
+| Code | Meaning |
+|-|-|
+| 0 | Success. For `score`, even if answers are wrong. |
+| 1 | `mark` found the answer wrong. |
+| 2 | The options are bad, `mark` can't read the answer, or `score` refused the file or the name. |
+| 3 | Output was lost. |
+| 4 | `explore` stopped because its search grew large. |
+| 5 | `score` printed some answer as not marked. |
 
 ## What's proved, and what's tested
 
@@ -118,6 +175,17 @@ for any timers, move limit and answer, but say nothing of a run that crashes or 
 - The steps of each key solve its puzzle within the move limit, in just the stated turns.
 - A sheet's puzzles all have different durations, and are for the timers and limit that were given.
 
+**Proved of scoring,** given which lines are headings and which are blank or comments:
+- If a class file is read, it has just the pupils that it names, in order. Each answer is all the
+  text from its heading to the next, and goes to that puzzle and to the pupil last named. No answer
+  is dropped or made up, and there's no writing outside one.
+- Each answer is read by the same code as in `mark`, and judged for its puzzle by the same rules. It's
+  left unmarked just if that code refuses it, and is no answer just if it's missing or has no steps.
+- An answer gets 2 points exactly when it's correct and no correct answer has fewer turns. Any other
+  correct answer gets 1, and a wrong one gets 0.
+- The table is made from those scores, for every pupil in the text that was read, and a page from
+  those of the pupil who was asked for.
+
 **Checked on every run:** that a key's wording is readable and says what its steps do, as far as the
 mark goes. Its text is read back and marked like a pupil's answer before it's printed, and the
 program stops unless it's correct, in the stated turns.
@@ -131,6 +199,12 @@ program stops unless it's correct, in the stated turns.
 - The printed pages, including the line that says a list stops short. For generated timers, the
   list, the sheet and the key are read back and compared with a model that tries every solution, and
   the replay's table with the replay. Each rule on the sheet is tried on an answer that depends on it.
+- Telling a class file's headings, blank lines and comments from other lines, reading a heading's name
+  or number, refusing a repeated name, and that a well-written file isn't refused.
+- That `score` numbers its puzzles as the printed sheet does. The two commands share the code that
+  sets them, and a printed key is handed in and has to get full points.
+- What `score` prints, including its totals and line numbers, and its exit codes. For generated
+  classes, each row and page is compared with what `mark` prints for each answer alone.
 - Reading the options, and the messages.
 
 The replay is also compared with a grain-by-grain model, as a second opinion on src/rules.stet.
