@@ -184,7 +184,7 @@ fn mark(lengths: Lengths, options: Mark) -> Outcome {
 }
 
 fn score(lengths: Lengths, options: Score) -> Outcome {
-  // The sheet is the one that `worksheet` sets for these options.
+  // The sheet is set with just the timers and options that were given.
   claim before set_puzzles(timers, move_limit, count, max_turns) {
     timers == lengths
       and move_limit == options.moves
