@@ -1,7 +1,13 @@
 # Notes
 
 ## Open questions about the spec
-None.
+- `--extra` "adds one more puzzle", but what if the program has already picked that duration, as with
+  `worksheet 4 7 --moves 4 --extra 9`? Rule 9 forbids setting it twice, and rule 15 picking another.
+  For now the sheet has it once, and so no more puzzles than without `--extra`. A note on standard
+  error says so, and the exit code is as usual. Would you rather it were refused?
+- What if the extra time can't be measured within the move limit, as with
+  `worksheet 4 7 --moves 3 --extra 9`? Rule 1 forbids setting it. For now it's refused, with exit
+  code 2 and nothing on standard output. Would you rather have the sheet without it?
 
 ## Rules that must always hold
 1. Every puzzle on my worksheet can be solved within the move limit, and its key is such a solution.
@@ -24,6 +30,8 @@ None.
     puzzle with that number on the printed sheet. One that's read but has no steps shows `-`.
 13. An answer gets 2 points exactly when it's correct and no correct answer has fewer turns.
 14. No step in a class file is dropped, or credited to another pupil or puzzle.
+15. The program picks the same puzzles with `--extra` as without it.
+16. `score` numbers the puzzles just as the sheet printed with the same options does.
 
 ## Other rules
 - A turn is one timer turned over, and a move is all the turns at one moment. Waiting is free.
@@ -47,6 +55,12 @@ None.
   length is only set when nothing else is left.
 - If there are fewer puzzles than were asked for, the sheet has them all, a note on standard error
   says so, and the exit code is 0. `score` gives the same note, and scores out of that shorter sheet.
+  The note counts only the puzzles that the program picks, and not the one from `--extra`.
+- The extra puzzle has the key that it would have if it had been picked, and its usual place in the
+  order, by turns and then by duration.
+- The search for the extra puzzle ends as soon as it's found. Beyond `--max-turns`, it gives up at the
+  same size as `explore`, counting what it has searched up to there. So exit code 4 leaves it open
+  whether the time can be measured.
 - The spaces before a heading may be tabs, any of Unicode's spaces, or characters that can't be seen,
   such as the byte order mark of a file that was joined on. Otherwise one pupil's answers could go
   to the pupil above.
