@@ -6,7 +6,7 @@ import ./marking { MoveLimit }
 import ./plans { Step, end_of, moves_in, solves, turns_in }
 import ./rules { measures, turns_written }
 import ./sand { Lengths, max_timers }
-import ./times { Seconds }
+import ./times { Seconds, Time }
 import ./visits { Visits, is_reached, plan_of, stays_tried }
 
 pub type Search {
@@ -42,6 +42,17 @@ pub fn Search.run(edit self, max_turns: Int?, max_visits: Int?) {
   while not @is_finished() {
     if max_turns is some(limit) and @turns_tried >= limit { return }
     if max_visits is some(limit) and @visits.list.size > limit { return }
+    @deepen()
+  }
+}
+
+// Deepens the search until it has measured `target`, is finished or has more than `max_visits`.
+pub fn Search.look_for(edit self, target: Time, max_visits: Int) {
+  // A search may go millions of turns deep, so each round looks at only the new visits.
+  var first_new: Size = 0
+  while not @visits.list[first_new..].any(visit => visit.position.timed == target.seconds) {
+    if @is_finished() or @visits.list.size > max_visits { return }
+    first_new = @visits.list.size
     @deepen()
   }
 }

@@ -49,6 +49,36 @@ test "a search that grows too large stops after a whole number of turns" {
   expect as_ints(search.fewest_turns()) == expected
 }
 
+type Target = Int where 1 <= it <= 45
+type TurnsBefore = Int where 0 <= it <= 6
+
+test "looking for a duration goes just as far as its fewest turns, or else to the end" (
+  lengths: [Length; 3],
+  seconds: Target,
+  turns_before: TurnsBefore,
+) {
+  timers = lengths.map(length => Int(length))
+  var search = Search.new(in_seconds(timers), 3)
+  search.run(max_turns: turns_before, max_visits: none)
+  tried_before = search.turns_tried
+  search.look_for(Time { seconds }, max_visits: 1_000_000)
+
+  fewest = fewest_turns_by_model(timers, 3).get(seconds)
+  expect search.fewest_turns().get(seconds) == fewest
+  if fewest is some(turns) {
+    expect search.turns_tried == max(turns, tried_before)
+  } else {
+    expect search.is_finished()
+  }
+}
+
+test "looking for a duration gives up once the search is too large" {
+  var search = Search.new(in_seconds([187, 313, 689]), 1000)
+  search.look_for(Time { seconds: 5 * 689 }, max_visits: 100)
+  expect not search.is_finished() and search.turns_tried == 4
+  expect search.fewest_turns().get(5 * 689) is none
+}
+
 fn as_ints(fewest: Map<Seconds, Int>) -> Map<Int, Int> {
   Map.of_pairs(fewest.map((seconds, turns) => (Int(seconds), turns)))
 }
