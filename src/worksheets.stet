@@ -60,7 +60,20 @@ pub fn choose(search: Search, count: Int) -> List<Solved> {
     }
   }
 
-  chosen.sorted_by(solved => (solved.turns, solved.puzzle.target.seconds))
+  easiest_first(chosen)
+}
+
+// Returns the puzzle of measuring `target`, with the key that `choose` would give it, or none if
+// the search hasn't measured that.
+pub fn solve(search: Search, target: Time) -> Solved? {
+  turns = try search.fewest_turns().get(target.seconds)
+  most_interesting(search, turns).first_where(solved => solved.puzzle.target == target)
+    else panic("each duration that has been measured has a plan")
+}
+
+// Puts puzzles in the order that a sheet numbers them.
+pub fn easiest_first(take puzzles: List<Solved>) -> List<Solved> {
+  puzzles.sorted_by(solved => (solved.turns, solved.puzzle.target.seconds))
 }
 
 // Given how many puzzles there are for each number of turns, in rising order, says how many to take

@@ -51,6 +51,23 @@ test "a sheet of every puzzle has the model's durations and turns" (
     == expected.sorted()
 }
 
+type Timers = List<Length> where 1 <= it.size <= 3
+type Target = Int where 1 <= it <= 45
+
+test "a puzzle that's solved alone is the one on a sheet of every puzzle, key and all" (
+  timers: Timers,
+  move_limit: SmallLimit,
+  seconds: Target,
+) {
+  lengths = timers.map(length => Int(length))
+  target = Time { seconds }
+  var search = Search.new(in_seconds(lengths), move_limit)
+  search.look_for(target, max_visits: 1_000_000)
+
+  all = sheet(lengths, move_limit, 1000)
+  expect solve(search, target) == all.first_where(solved => solved.puzzle.target == target)
+}
+
 // Checks the plan of turning a 4-second timer twice, as the key to a puzzle.
 fn passes_check(target: Int, move_limit: Int, turns: Int) -> Bool {
   puzzle = Puzzle { lengths: in_seconds([4]), move_limit, target: Time { seconds: target } }
