@@ -14,7 +14,7 @@ import ./times { Time }
 import ./worksheets { Solved }
 
 // With three awkward timers, each further turn more than doubles the search. Unless it's told how
-// far to go, explore stops once the search is this large, and doesn't use up the machine's memory.
+// far to go, a search stops once it's this large, and doesn't use up the machine's memory.
 const comfortable_visits = 3_000_000
 
 const default_puzzles = 10
@@ -35,10 +35,11 @@ data Explore {
 }
 
 data Worksheet {
-  moves: MoveLimit,                      // the most moments at which timers may be turned
-  puzzles: Count = default_puzzles,      // how many puzzles to set
+  moves: MoveLimit,  // the most moments at which timers may be turned
+  puzzles: Count = default_puzzles,  // how many puzzles to set
   max_turns: Count = default_max_turns,  // the most turns that a puzzle may need
-  key: Bool,                             // print the answers to that same worksheet
+  extra: Time?,  // add a puzzle to measure this, even if it needs more turns
+  key: Bool,  // print the answers to that same worksheet
 }
 
 data Mark {
@@ -51,6 +52,7 @@ data Score {
   moves: MoveLimit,  // the most moments at which timers may be turned
   puzzles: Count = default_puzzles,  // how many puzzles the worksheet was to set
   max_turns: Count = default_max_turns,  // the most turns that a puzzle may need
+  extra: Time?,  // the puzzle that was added to the worksheet
   class: cli.File?,  // the pupils' names and answers (default: standard input)
   pupil: Text?,  // print this pupil's page to hand back, in place of the table
 }
@@ -59,7 +61,10 @@ Command is cli.Cli
 Explore is cli.Cli { moves as "-m --moves N", max_turns as "--max-turns N" }
 
 Worksheet is cli.Cli {
-  moves as "-m --moves N", puzzles as "-n --puzzles N", max_turns as "--max-turns N"
+  moves as "-m --moves N",
+  puzzles as "-n --puzzles N",
+  max_turns as "--max-turns N",
+  extra as "--extra TIME"
 }
 
 Mark is cli.Cli {
@@ -70,6 +75,7 @@ Score is cli.Cli {
   moves as "-m --moves N",
   puzzles as "-n --puzzles N",
   max_turns as "--max-turns N",
+  extra as "--extra TIME",
   class as "--class FILE",
   pupil as "--pupil NAME"
 }
@@ -82,6 +88,9 @@ table Outcome  | exit_code: u8 {
   cut_short    | 4
   not_marked   | 5
 }
+
+// Why there can be no sheet with the extra puzzle that was asked for.
+data NoSheet { outcome: Outcome, message: Text }
 
 fn main() -> u8 {
   command = cli.read<Command>("sandtimer") catch e { return cli.report(e) }
@@ -120,7 +129,12 @@ fn worksheet(lengths: Lengths, options: Worksheet) -> Outcome {
     }
   }
 
-  puzzles = set_puzzles(lengths, options.moves, options.puzzles, options.max_turns)
+  puzzles = set_puzzles(
+    lengths, options.moves, options.puzzles, options.max_turns, options.extra,
+  ) catch e {
+    return complain(e.outcome, e.message)
+  }
+
   print(pages.worksheet(lengths, options.moves, puzzles, options.key), :success)
 }
 
@@ -130,20 +144,51 @@ fn set_puzzles(
   move_limit: MoveLimit,
   count: Count,
   max_turns: Count,
+  extra: Time?,
 ) -> List<Solved> {
-  claim every solved in result {
-    solved.puzzle.lengths == lengths and solved.puzzle.move_limit == move_limit
+  claim if succeeds {
+    every solved in result {
+      solved.puzzle.lengths == lengths and solved.puzzle.move_limit == move_limit
+    }
   }
 
   var search = Search.new(lengths, move_limit)
   search.run(max_turns, max_visits: none)
 
-  puzzles = worksheets.choose(search, count)
-  if puzzles.size < count {
-    Log.line("sandtimer: these limits allow only {puzzles.size} of the {count} puzzles")
+  picked = worksheets.choose(search, count)
+  if picked.size < count {
+    Log.line("sandtimer: these limits allow only {picked.size} of the {count} puzzles")
   }
 
-  puzzles
+  target = extra else return picked
+  if picked.any(solved => solved.puzzle.target == target) {
+    note = "{target} is already on the sheet, so --extra adds nothing"
+    Log.line("sandtimer: {system.unquoted_line(note)}")
+    return picked
+  }
+
+  // The search only goes past `max_turns` now, since that would have changed what was picked.
+  worksheets.easiest_first(picked + [find_extra(search, target)])
+}
+
+fn find_extra(take search: Search, target: Time) -> Solved {
+  search.look_for(target, comfortable_visits)
+  if worksheets.solve(search, target) is some(solved) { return solved }
+
+  if search.is_finished() {
+    moves = search.visits.move_limit.with_noun("move", "moves")
+    fail NoSheet {
+      outcome: :bad_input,
+      message: "--extra {target} can't be measured with these timers in at most {moves}",
+    }
+  }
+
+  turns = search.turns_tried.with_noun("turn", "turns")
+  fail NoSheet {
+    outcome: :cut_short,
+    message: "the search grew large, and --extra {target} can't be measured in up to {turns}. "
+      + "To go further, raise --max-turns",
+  }
 }
 
 fn mark(lengths: Lengths, options: Mark) -> Outcome {
@@ -185,11 +230,12 @@ fn mark(lengths: Lengths, options: Mark) -> Outcome {
 
 fn score(lengths: Lengths, options: Score) -> Outcome {
   // The sheet is set with just the timers and options that were given.
-  claim before set_puzzles(timers, move_limit, count, max_turns) {
+  claim before set_puzzles(timers, move_limit, count, max_turns, extra) {
     timers == lengths
       and move_limit == options.moves
       and count == options.puzzles
       and max_turns == options.max_turns
+      and extra == options.extra
   }
 
   // What's marked is the very text that the teacher gave.
@@ -225,7 +271,12 @@ fn score(lengths: Lengths, options: Score) -> Outcome {
     return complain(:bad_input, "{e}")
   }
 
-  sheet = set_puzzles(lengths, options.moves, options.puzzles, options.max_turns)
+  sheet = set_puzzles(
+    lengths, options.moves, options.puzzles, options.max_turns, options.extra,
+  ) catch e {
+    return complain(e.outcome, e.message)
+  }
+
   pupils = classes.parse(written.utf8_lossy(), sheet.size) catch e {
     return complain(:bad_input, "line {e.line_number} of the class file: {e.reason}")
   }
