@@ -1,5 +1,6 @@
 // These tests run the real main on a simulated machine.
 import server/scenarios { CommandResult, run_command, write_file }
+import ./helpers { fewest_turns_by_model }
 
 const classic = "turn A B, wait, turn A, wait, turn B, wait, turn B, wait"
 const mark_nine = "mark 4 7 --moves 4 --target 9"
@@ -1101,5 +1102,63 @@ test "the note about a short sheet doesn't count the extra puzzle" with scenario
     result = run_command("{command} 4 7 -m 4 -n 3 --max-turns 1 --extra 9", input: "Name: Ada")
     expect result.exit_code == 0
     expect result.stderr == "sandtimer: these limits allow only 2 of the 3 puzzles\n"
+  })
+}
+
+data PrintedKey { turns: Int, minutes: Int, steps: Text }
+
+// Reads back the key to a sheet whose times are whole minutes, and checks its numbering.
+fn read_keys(page: Str) -> List<PrintedKey> {
+  var keys = List<PrintedKey>()
+  for paragraph in page.split_text("\n\n") {
+    (question, some(steps)) = paragraph.cut('\n') else continue
+    [number, "Measure", time, .., turns, _] = question.words().list()[..] else continue
+    expect number == "{keys.size + 1}."
+    keys.push(PrintedKey {
+      turns: turns.to_int() else panic("turns are a number"),
+      minutes: time.trim_suffix(":00.").to_int() else panic("the time is whole minutes"),
+      steps: steps.trim(),
+    })
+  }
+
+  keys
+}
+
+type Length = Int where 1 <= it <= 9
+type Timers = List<Length> where 1 <= it.size <= 3
+type SmallLimit = Int where 1 <= it <= 3
+type SmallCount = Int where 1 <= it <= 6
+type Minutes = Int where 1 <= it <= 15
+
+test "--extra changes no other puzzle, and score numbers them all as the sheet does" (
+  timers: Timers,
+  move_limit: SmallLimit,
+  count: SmallCount,
+  max_turns: SmallCount,
+  extra: Minutes,
+) with scenarios {
+  setup = "{timers.map(length => "{length}").join(" ")} -m {move_limit}"
+  plain = "{setup} -n {count} --max-turns {max_turns}"
+  fewest = fewest_turns_by_model(timers.map(length => Int(length)), move_limit)
+  with_tool(() => {
+    result = run_command("worksheet {plain} --extra {extra} --key")
+    if not fewest.has(extra) {
+      expect (result.exit_code, result.stdout) == (2, "")
+      return
+    }
+
+    every_key = read_keys(run_command("worksheet {setup} -n 999 --max-turns 9 --key").stdout)
+    picked = read_keys(run_command("worksheet {plain} --key").stdout)
+    keys = read_keys(result.stdout)
+    expect result.exit_code == 0
+    expect keys == every_key.filter(key => picked.has(key) or key.minutes == extra)
+    expect keys.any(key => key.minutes == extra and key.turns == fewest[extra])
+
+    var input = "Name: Key\n"
+    for index, key in keys { input.add("Puzzle {index + 1}: {key.steps}\n") }
+    scores = run_command("score {plain} --extra {extra}", input: input)
+    expect (scores.exit_code, scores.stderr) == (0, result.stderr)
+    expect scores.stdout.lines()[4].words().list().join(" ")
+      == "Key {"2 ".repeat(keys.size)}{2 * keys.size}"
   })
 }

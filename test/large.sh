@@ -16,6 +16,27 @@ grep -qF -- --max-turns err
 "$PROGRAM" worksheet 3:07 5:13 11:29 --moves 9223372036854775807 --key > out
 test "$(grep -c 'It can be done' out)" = 10
 
+# The search for an extra puzzle stops where explore's does, and then nothing is printed.
+for command in worksheet score; do
+  code=0
+  echo 'Name: Ada' | "$PROGRAM" $command 3:07 5:13 11:29 --moves 1000 --extra 999999:59 \
+    > out 2> err || code=$?
+  test "$code" = 4
+  test ! -s out
+  grep -qF 'the search grew large' err
+done
+
+# The last turn takes this search past that size, but it has found the puzzle by then.
+"$PROGRAM" worksheet 3:07 5:13 11:29 --moves 1000 --extra 195:13 --key > out
+grep -qF '11. Measure 195:13. It can be done in 17 turns.' out
+
+# With one timer, the search is millions of turns deep before it's large.
+code=0
+"$PROGRAM" worksheet 0:02 --moves 9223372036854775807 --extra 0:01 > out 2> err || code=$?
+test "$code" = 4
+"$PROGRAM" worksheet 0:01 --moves 100000 --extra 1666:40 --key > out 2> err
+grep -qF 'Measure 1666:40. It can be done in 100,000 turns.' out
+
 # This checks a key for every duration.
 "$PROGRAM" worksheet 3:07 5:13 11:29 --moves 8 --max-turns 24 --puzzles 9223372036854775807 --key \
   > out 2> err
