@@ -2,7 +2,7 @@
 import cli
 import io
 import system
-import ./answers
+import ./answers { Action }
 import ./classes
 import ./marking { MoveLimit, Puzzle }
 import ./pages
@@ -129,6 +129,16 @@ fn worksheet(lengths: Lengths, options: Worksheet) -> Outcome {
     }
   }
 
+  // What's printed is the sheet for just the options that were given, as in `score`.
+  claim before pages.worksheet(_, _, listed, _) {
+    any set_puzzles(_, _, count, max_turns, extra) returned sheet {
+      count == options.puzzles
+        and max_turns == options.max_turns
+        and extra == options.extra
+        and identical(listed, sheet)
+    }
+  }
+
   puzzles = set_puzzles(
     lengths, options.moves, options.puzzles, options.max_turns, options.extra,
   ) catch e {
@@ -152,6 +162,32 @@ fn set_puzzles(
     }
   }
 
+  claim if succeeds {
+    worksheets.has_no_repeats(result) and every solved in result { solved.has_right_key() }
+  }
+
+  // Whatever `extra` is, the puzzles are picked from a search that has gone just to `max_turns`.
+  claim before worksheets.choose(searched, wanted) {
+    wanted == count
+      and Search.look_for never called
+      and (searched.turns_tried == max_turns
+        or (searched.turns_tried < max_turns and searched.is_finished()))
+  }
+
+  // The sheet has every puzzle that was picked, and the extra one, and no other.
+  claim if succeeds {
+    any worksheets.choose(_) returned chosen {
+      (every solved in chosen { result.has(solved) })
+        and every solved in result { chosen.has(solved) or extra == solved.puzzle.target }
+    }
+  }
+
+  claim if succeeds and extra is some(time) {
+    any solved in result { solved.puzzle.target == time }
+  }
+
+  claim if extra is none { succeeds }
+
   var search = Search.new(lengths, move_limit)
   search.run(max_turns, max_visits: none)
 
@@ -172,6 +208,19 @@ fn set_puzzles(
 }
 
 fn find_extra(take search: Search, target: Time) -> Solved {
+  spec puzzle = Puzzle {
+    lengths: (old search).visits.lengths,
+    move_limit: (old search).visits.move_limit,
+    target,
+  }
+
+  claim if succeeds { result.puzzle == puzzle and result.has_right_key() }
+
+  // A time that can be measured is never called impossible.
+  claim if fails NoSheet { outcome: :bad_input, .. } {
+    every answer: List<Action> { not rules.is_valid(answer, puzzle) }
+  }
+
   search.look_for(target, comfortable_visits)
   if worksheets.solve(search, target) is some(solved) { return solved }
 

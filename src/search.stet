@@ -25,6 +25,7 @@ pub type Search {
 
 pub fn Search.new(lengths: Lengths, move_limit: MoveLimit) -> Search {
   claim result.visits.lengths == lengths and result.visits.move_limit == move_limit
+  claim result.turns_tried == 0
 
   Search { visits: Visits.new(lengths, move_limit), turns_tried: 0, first_open: 0 }
 }
@@ -38,6 +39,7 @@ pub fn Search.run(edit self, max_turns: Int?, max_visits: Int?) {
   claim @is_finished()
     or (max_turns is some(most_turns) and @turns_tried >= most_turns)
     or (max_visits is some(most_visits) and @visits.list.size > most_visits)
+  claim if max_turns is some(most_turns) { @turns_tried <= max(old @turns_tried, most_turns) }
 
   while not @is_finished() {
     if max_turns is some(limit) and @turns_tried >= limit { return }
@@ -48,6 +50,11 @@ pub fn Search.run(edit self, max_turns: Int?, max_visits: Int?) {
 
 // Deepens the search until it has measured `target`, is finished or has more than `max_visits`.
 pub fn Search.look_for(edit self, target: Time, max_visits: Int) {
+  claim @visits.lengths == (old @visits).lengths and @visits.move_limit == (old @visits).move_limit
+  claim @is_finished()
+    or @visits.list.size > max_visits
+    or any visit in @visits.list { visit.position.timed == target.seconds }
+
   // A search may go millions of turns deep, so each round looks at only the new visits.
   var first_new: Size = 0
   while not @visits.list[first_new..].any(visit => visit.position.timed == target.seconds) {

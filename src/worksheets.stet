@@ -22,7 +22,7 @@ pub type Solved {
   claim rules.needs_turns(@puzzle, @turns)
 
 // Says whether `mark` would read the key, and find it correct in the stated turns.
-spec fn Solved.has_right_key(self) -> Bool {
+pub spec fn Solved.has_right_key(self) -> Bool {
   answers.parse(@key, @puzzle.lengths.size) returns answer
     and is_valid(answer, @puzzle)
     and turns_written(answer) == @turns
@@ -35,7 +35,7 @@ spec fn is_fairly_graded(search: Search, solved: Solved) -> Bool {
     and search.needs_turns(solved.puzzle.target.seconds, solved.turns)
 }
 
-spec fn has_no_repeats(puzzles: [Solved]) -> Bool {
+pub spec fn has_no_repeats(puzzles: [Solved]) -> Bool {
   puzzles.all_distinct(solved => solved.puzzle.target.seconds)
 }
 
@@ -66,6 +66,17 @@ pub fn choose(search: Search, count: Int) -> List<Solved> {
 // Returns the puzzle of measuring `target`, with the key that `choose` would give it, or none if
 // the search hasn't measured that.
 pub fn solve(search: Search, target: Time) -> Solved? {
+  claim if result is some(solved) {
+    solved.puzzle.target == target and is_fairly_graded(search, solved) and solved.has_right_key()
+  }
+
+  // It's only none if any answer would take more turns than have been searched.
+  claim every answer: List<Action> {
+    if result is none and search.is_answer(answer, target.seconds) {
+      not search.is_finished() and turns_written(answer) > search.turns_tried
+    }
+  }
+
   turns = try search.fewest_turns().get(target.seconds)
   most_interesting(search, turns).first_where(solved => solved.puzzle.target == target)
     else panic("each duration that has been measured has a plan")
