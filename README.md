@@ -36,6 +36,17 @@ A sheet has ten puzzles of up to seven turns, graded from Warm-up to Fiendish. `
 `--max-turns N` change those numbers, and here too the search goes that far whatever memory it takes.
 The same options always give the same sheet.
 
+`--extra TIME` adds a puzzle of your own choice, in its usual place in the order. This sheet has
+3:00 and 1:00, as it would without the option, and then the classic 9:00:
+
+    sandtimer worksheet 4 7 --moves 4 --puzzles 2 --max-turns 3 --extra 9
+
+`--puzzles` and `--max-turns` govern only the puzzles that the program picks, so yours may be harder.
+- If the program has picked that time already, the sheet has it once, and a note says so.
+- If the time can't be measured within the move limit, it's refused, and no sheet is printed.
+- If the search beyond `--max-turns` grows large, it gives up as `explore` does, and no sheet is
+  printed. A higher `--max-turns` makes it go further, but may change the other puzzles.
+
 ## Mark an answer
 
     $ echo 'turn A and B, wait for A, start, wait for B' | sandtimer mark 4 7 --moves 4 --target 3
@@ -88,8 +99,8 @@ The replay's Action column shows how an answer was read, so look there if a mark
 
 ## Score a class
 
-Give `score` the same timers, `--moves`, `--puzzles` and `--max-turns` as you gave `worksheet`, and a
-class file, by `--class FILE` or on standard input.
+Give `score` the same timers, `--moves`, `--puzzles`, `--max-turns` and `--extra` as you gave
+`worksheet`, and a class file, by `--class FILE` or on standard input.
 
     $ cat week1.txt
     Name: Ada
@@ -141,9 +152,9 @@ pupils, or else, with the line of the first mistake, if it has:
 |-|-|
 | 0 | Success. For `score`, even if answers are wrong. |
 | 1 | `mark` found the answer wrong. |
-| 2 | The options are bad, `mark` can't read the answer, or `score` refused the file or the name. |
+| 2 | The options are bad, the `--extra` time can't be measured, `mark` can't read the answer, or `score` refused the file or the name. |
 | 3 | Output was lost. |
-| 4 | `explore` stopped because its search grew large. |
+| 4 | `explore`, or the search for an `--extra` puzzle, stopped because it grew large. |
 | 5 | `score` printed some answer as not marked. |
 
 ## What's proved, and what's tested
@@ -174,6 +185,9 @@ for any timers, move limit and answer, but say nothing of a run that crashes or 
 - No answer that `mark` accepts has fewer turns than its puzzle is graded at.
 - The steps of each key solve its puzzle within the move limit, in just the stated turns.
 - A sheet's puzzles all have different durations, and are for the timers and limit that were given.
+- With `--extra`, a sheet has that time, every puzzle that was picked, and no other. The picking is
+  done before the search goes on for the extra one, and never looks past `--max-turns`.
+- The search never ends by calling an `--extra` time impossible if `mark` accepts an answer for it.
 
 **Proved of scoring,** given which lines are headings and which are blank or comments:
 - If a class file is read, it has just the pupils that it names, in order. Each answer is all the
@@ -196,13 +210,15 @@ program stops unless it's correct, in the stated turns.
 - That the words mean what the pupil meant, and that the other unclear wording above is refused.
   Pairs of sample sentences are read as meant or refused.
 - How many puzzles a sheet has, and which are picked.
+- That the extra puzzle has the key and the place that it would have if it had been picked, and that
+  its search only gives up when it's large. Generated sheets are compared with and without `--extra`.
 - The printed pages, including the line that says a list stops short. For generated timers, the
   list, the sheet and the key are read back and compared with a model that tries every solution, and
   the replay's table with the replay. Each rule on the sheet is tried on an answer that depends on it.
 - Telling a class file's headings, blank lines and comments from other lines, reading a heading's name
   or number, refusing a repeated name, and that a well-written file isn't refused.
 - That `score` numbers its puzzles as the printed sheet does. The two commands share the code that
-  sets them, and a printed key is handed in and has to get full points.
+  sets them, and a printed key, with or without `--extra`, is handed in and has to get full points.
 - What `score` prints, including its totals and line numbers, and its exit codes. For generated
   classes, each row and page is compared with what `mark` prints for each answer alone.
 - Reading the options, and the messages.
