@@ -159,9 +159,11 @@ pupils, or else, with the line of the first mistake, if it has:
 
 ## What's proved, and what's tested
 
-The proofs rest on two short statements that never run: src/rules.stet says what each step of an
+The proofs compare the program with two short definitions: src/rules.stet says what each step of an
 answer does and when an answer is valid, and src/wording.stet says what each word means. They hold
 for any timers, move limit and answer, but say nothing of a run that crashes or runs out of memory.
+They cover what the program works out. Reading the options, printing the results and messages, and
+giving each result its exit code are only tested.
 
 **Proved of marking:**
 - The text that's judged is just what was read from the answer's file or standard input, except that
@@ -174,35 +176,33 @@ for any timers, move limit and answer, but say nothing of a run that crashes or 
 - After each step, the replay has the sand, clock, timing, turns and moves that the rules give, up
   to the first step that they don't allow. No sand is lost, a timer turns only when a step says so,
   and time passes only up to a moment when a timer runs out.
-- An answer that's read is marked correct if it's valid, and otherwise wrong. Exit codes 0 and 1
-  mean just that.
+- An answer that's read is marked correct if it's valid, and otherwise wrong. One that's refused is
+  marked neither.
 
 **Proved of the search and the worksheets:**
 - Each duration that the search finds can be measured within the move limit, in the turns that it
-  gives. No answer that `mark` accepts for it has fewer.
-- If `mark` accepts an answer, the search finds its duration, provided that it finished or covered
-  as many turns as that answer has.
-- No answer that `mark` accepts has fewer turns than its puzzle is graded at.
+  gives. No correct answer has fewer.
+- A search that finishes misses no duration up to 999999:59. One that stops early misses none that
+  can be measured in the turns that it covered.
+- No correct answer to a puzzle has fewer turns than the sheet states.
 - The steps of each key solve its puzzle within the move limit, in just the stated turns.
 - A sheet's puzzles all have different durations, and are for the timers and limit that were given.
-- With `--extra`, a sheet has that time, every puzzle that was picked, and no other. The picking is
-  done before the search goes on for the extra one, and never looks past `--max-turns`.
-- The search never ends by calling an `--extra` time impossible if `mark` accepts an answer for it.
+- With `--extra`, a sheet has that time, every puzzle that the program picked, and no other. The
+  program picks before it searches for the extra time, and never looks past `--max-turns` to do so.
+- An `--extra` time that can be measured is never called impossible, though the search may give up.
 
-**Proved of scoring,** given which lines are headings and which are blank or comments:
-- If a class file is read, it has just the pupils that it names, in order. Each answer is all the
-  text from its heading to the next, and goes to that puzzle and to the pupil last named. No answer
-  is dropped or made up, and there's no writing outside one.
-- Each answer is read by the same code as in `mark`, and judged for its puzzle by the same rules. It's
-  left unmarked just if that code refuses it, and is no answer just if it's missing or has no steps.
+**Proved of scoring,** provided that each line of the class file is understood, which is only tested:
+- The class has just the pupils in the `Name:` headings, in order. Each answer is all the text from
+  its heading to the next, and goes to that puzzle and to the pupil last named. No answer is dropped
+  or made up. A file with writing outside an answer is refused, unless that's a comment.
+- Each answer is read and judged as `mark` would do it. It's left unmarked exactly when `mark` would
+  refuse it, and counts as no answer exactly when it's missing or has no steps.
 - An answer gets 2 points exactly when it's correct and no correct answer has fewer turns. Any other
   correct answer gets 1, and a wrong one gets 0.
-- The table is made from those scores, for every pupil in the text that was read, and a page from
-  those of the pupil who was asked for.
+- The table is made from every pupil's own scores, and a `--pupil` page from that pupil's.
 
-**Checked on every run:** that a key's wording is readable and says what its steps do, as far as the
-mark goes. Its text is read back and marked like a pupil's answer before it's printed, and the
-program stops unless it's correct, in the stated turns.
+**Checked on every run:** the wording of each key. Before it's printed, it's read back and marked
+like a pupil's answer, and the program stops unless it's correct, in the stated turns.
 
 **Only tested:**
 - That a well-written answer, such as one in the sheet's own words, is read and not refused, on
@@ -211,16 +211,17 @@ program stops unless it's correct, in the stated turns.
   Pairs of sample sentences are read as meant or refused.
 - How many puzzles a sheet has, and which are picked.
 - That the extra puzzle has the key and the place that it would have if it had been picked, and that
-  its search only gives up when it's large. Generated sheets are compared with and without `--extra`.
+  its search only gives up when it's large. Generated sheets are compared with and without `--extra`,
+  and have to have the same picked puzzles.
 - The printed pages, including the line that says a list stops short. For generated timers, the
   list, the sheet and the key are read back and compared with a model that tries every solution, and
   the replay's table with the replay. Each rule on the sheet is tried on an answer that depends on it.
-- Telling a class file's headings, blank lines and comments from other lines, reading a heading's name
-  or number, refusing a repeated name, and that a well-written file isn't refused.
+- Understanding each line of a class file: telling headings, blank lines and comments from other
+  lines, reading a heading's name or number, and keeping the steps on the same line as `Puzzle N:`.
+- That a repeated name is refused, and that a well-written class file isn't.
 - That `score` numbers its puzzles as the printed sheet does. The two commands share the code that
   sets them, and a printed key, with or without `--extra`, is handed in and has to get full points.
-- What `score` prints, including its totals and line numbers, and its exit codes. For generated
-  classes, each row and page is compared with what `mark` prints for each answer alone.
-- Reading the options, and the messages.
+- What `score` prints, including its totals and line numbers. For generated classes, each row and
+  page is compared with what `mark` prints for each answer alone.
 
 The replay is also compared with a grain-by-grain model, as a second opinion on src/rules.stet.
