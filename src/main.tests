@@ -480,6 +480,22 @@ test "refuses bad timers, limits and targets" with scenarios {
   with_tool(() => expect last_line(run_command(arguments)) == (2, ""))
 }
 
+test "a second --extra or --class doesn't replace the first" with scenarios {
+  (arguments, option) = each(
+    ("worksheet 4 7 --moves 4 --puzzles 2 --max-turns 3 --extra 9 --extra 2", "--extra"),
+    ("score 4 7 --moves 4 --class ada.txt --class ben.txt", "--class"),
+  )
+  with_tool(() => {
+    write_file("ada.txt", "Name: Ada\n")
+    write_file("ben.txt", "Name: Ben\n")
+    expect run_command(arguments) == given_twice(option)
+  })
+}
+
+fn given_twice(option: Str) -> CommandResult {
+  CommandResult { exit_code: 2, stderr: "sandtimer: {option} was given twice (see --help)\n" }
+}
+
 const score_three = "score 4 7 --moves 4 --puzzles 3"
 
 const week_one = """
