@@ -492,6 +492,31 @@ test "a second --extra or --class doesn't replace the first" with scenarios {
   })
 }
 
+// The options come from --help, so that one that's added later is tried too.
+test "every option of every command is refused if it's given twice, in either form" with scenarios {
+  command = each("explore", "worksheet", "mark", "score")
+  needed = if command == "mark" { ["--moves", "--target"][..] } else { ["--moves"][..] }
+  with_tool(() => {
+    help = run_command("{command} --help").stdout.lines().map(line => copy line)
+    options = help.filter(line => line.starts_with("  -") and not line.contains("--help"))
+    expect options.size >= 2
+
+    for line in options {
+      words = line.trim().cut_text("  ").0.replace(",", "").split_text(" ").map(word => copy word)
+      names = words.filter(word => word.starts_with("-"))
+      long_name = names[names.size - 1]
+      value = if words.size > names.size { "4" } else { "" }
+      others = needed.filter(name => name != long_name).map(name => "{name} 4").join(" ")
+      for first in names {
+        for second in names {
+          expect run_command("{command} {first} {value} 4 7 {others} {second} {value}")
+            == given_twice(long_name)
+        }
+      }
+    }
+  })
+}
+
 fn given_twice(option: Str) -> CommandResult {
   CommandResult { exit_code: 2, stderr: "sandtimer: {option} was given twice (see --help)\n" }
 }
