@@ -32,6 +32,7 @@
 14. No step in a class file is dropped, or credited to another pupil or puzzle.
 15. The program picks the same puzzles with `--extra` as without it.
 16. `score` numbers the puzzles just as the sheet printed with the same options does.
+17. No option that I give is silently replaced by another.
 
 ## Other rules
 - A turn is one timer turned over, and a move is all the turns at one moment. Waiting is free.
@@ -70,4 +71,5 @@
 - A line such as `#1 turn B` isn't a comment outside an answer either, so the class file is refused.
 - In a class file, bytes that aren't UTF-8 become the replacement character before names are compared.
 - `score` prints control characters in a name or a reason as escapes, as `mark` does in its messages.
+- `--help` prints the help as soon as it's reached, so it isn't refused for being given twice.
 - A closed pipe exits with 141, and `--help` to a full disk with 101, though other lost output gives 3.

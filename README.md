@@ -6,7 +6,7 @@ seven-minute glass". Build it with `stet release -o out/sandtimer`, and put out/
 Each command takes one to three timers, such as `4` or `2:30`, and a limit on moves. The timers are
 called A, B and C, in that order. A **turn** is one timer turned over, and a **move** is all the
 turns at one moment. Timers may be turned only at the start or when one runs out, and the timing may
-begin at any of those moments.
+begin at any of those moments. An option that's given twice, in its long or short form, is refused.
 
 ## Find what can be measured
 
@@ -209,6 +209,7 @@ like a pupil's answer, and the program stops unless it's correct, in the stated 
   generated answers in several layouts.
 - That the words mean what the pupil meant, and that the other unclear wording above is refused.
   Pairs of sample sentences are read as meant or refused.
+- That an option is refused if it's given twice. Each one in `--help` is tried, in each form.
 - How many puzzles a sheet has, and which are picked.
 - That the extra puzzle has the key and the place that it would have if it had been picked, and that
   its search only gives up when it's large. Generated sheets are compared with and without `--extra`,

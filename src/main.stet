@@ -93,7 +93,7 @@ table Outcome  | exit_code: u8 {
 data NoSheet { outcome: Outcome, message: Text }
 
 fn main() -> u8 {
-  command = cli.read<Command>("sandtimer") catch e { return cli.report(e) }
+  command = read_command() catch e { return cli.report(e) }
   outcome = match command {
     :explore(lengths, options) => explore(lengths, options)
     :worksheet(lengths, options) => worksheet(lengths, options)
@@ -102,6 +102,17 @@ fn main() -> u8 {
   }
 
   outcome.exit_code
+}
+
+fn read_command() -> Command {
+  command = cli.read<Command>("sandtimer", reject_repeats: true)
+
+  // `reject_repeats` only covers the options that take a value.
+  if Env.args().count(argument => argument == "--key") > 1 {
+    fail cli.invalid("sandtimer", "--key was given twice")
+  }
+
+  command
 }
 
 fn explore(lengths: Lengths, options: Explore) -> Outcome {
