@@ -419,6 +419,26 @@ test "a comment ends with its line, however the line ends" with scenarios {
   })
 }
 
+test "mark reads past characters that can't be seen" with scenarios {
+  input = "\u{200b}2.\u{a0}turn\u{2003}B # Name: Ada, puzzle 1:\n\u{a0}\n3. wait\u{a0}for B\u{1a}"
+  with_tool(() => {
+    expect run_command("mark 4 7 --moves 4 --target 7", input: input) == CommandResult {
+      stdout: """
+        Measure 7:00.
+        Timers: A = 4:00, B = 7:00. At most 4 moves.
+
+        Step  Action      Clock  Timed  A top  A bottom  B top  B bottom
+                           0:00   0:00   0:00      4:00   0:00      7:00
+           1  turn B       0:00   0:00   0:00      4:00   7:00      0:00
+           2  wait for B   7:00   7:00   0:00      4:00   0:00      7:00
+
+        Correct: 7:00 in 1 turn and 1 move.
+
+        """,
+    }
+  })
+}
+
 test "mark reads English that leaves no doubt" with scenarios {
   late_start = """
     Turn timer A, timer B.  # a timer runs out soon
@@ -654,6 +674,27 @@ test "score lines up wide names, and prints no control character of a pupil's" w
       Al\\x1b[A, puzzle 1: Not marked: line 3: expected a timer (A), but found "\\x1b[2j"
 
       """
+  })
+}
+
+test "characters that can't be seen don't spoil a class's answers" with scenarios {
+  input = "Name: Ada\nPuzzle 2: turn A B, wait, turn A, wait, start, wait\n\u{a0}\n"
+    + "\u{1a}Name: Ben\nPuzzle 1: turn A B,\u{a0}wait, start, wait\n\u{feff}# handed in late\n"
+    + "Name: Cy\nPuzzle 1: turn A B, wait, start, wait\n\u{1a}"
+  with_tool(() => {
+    expect run_command(score_three, input: input) == CommandResult {
+      stdout: """
+        Timers: A = 4:00, B = 7:00. At most 4 moves.
+
+        Puzzle      1     2     3
+        Measure  3:00  1:00  9:00  Out of 6
+        Ada         -     2     -         2
+        Ben         2     -     -         2
+        Cy          2     -     -         2
+        Solved      2     1     0
+
+        """,
+    }
   })
 }
 
