@@ -42,7 +42,8 @@ pub fn Action.written(self) -> Text {
 pub fn parse(text: Str, timer_count: Int) -> List<Action> {
   require 1 <= timer_count <= sand.max_timers
 
-  spec written = wording.words_in(wording.lines_in(text))
+  spec lines = wording.lines_in(wording.spaced(text))
+  spec written = wording.words_in(lines)
 
   // The steps are what the words say, in order, with nothing added and nothing left out.
   claim if succeeds { terms_of(result) == wording.terms_in(written, timer_count) }
@@ -52,14 +53,34 @@ pub fn parse(text: Str, timer_count: Int) -> List<Action> {
 
   // Nothing is left out as a comment that could be the number of a step or a timer.
   claim if succeeds {
-    every line in wording.lines_in(text) { not wording.has_hash_number(line) }
+    every line in lines { not wording.has_hash_number(line) }
   }
 
   words = split_words(text)
   expect_clear_wording(words)
-  proof wording.keeps_each_hash(wording.lines_in(text))
+  proof wording.keeps_each_hash(lines)
   proof says_its_texts(words, timer_count)
   parse_steps(words, timer_count)
+}
+
+// Swapping spaces for other spaces or unseen characters never changes an answer's steps, or whether
+// it's refused.
+pub proof fn any_space_will_do(text: Str, swapped: Str, timer_count: Int) {
+  spec before = text.char_list()
+  spec after = swapped.char_list()
+
+  require 1 <= timer_count <= sand.max_timers
+  require before.size == after.size and every at, c in before {
+    c == after[at] or (wording.counts_as_space(c) and wording.counts_as_space(after[at]))
+  }
+
+  claim steps_if_read(text, timer_count) == steps_if_read(swapped, timer_count)
+
+  prove wording.spaced(text) == wording.spaced(swapped)
+}
+
+fn steps_if_read(text: Str, timer_count: Int) -> List<Action>? {
+  parse(text, timer_count) catch _ { return none }
 }
 
 proof fn says_its_texts(words: [Word], timer_count: Int) {

@@ -1,3 +1,5 @@
+import ./helpers { space_ranges }
+
 fn tidied(text: Str, timer_count: Int = 2) -> Text {
   parse(text, timer_count).map(action => action.written()).join(", ")
 }
@@ -311,6 +313,17 @@ test "any mix of line endings gives the same steps and line numbers" (ends: List
 
   expect parse(text, 2) == ends.map(_ => Action.wait)
   expect complaint("{text}turn C").starts_with("{ends.size + 1}: ")
+}
+
+test "just the spaces, unseen characters, line endings and punctuation part two words" {
+  for code in 0..=0xe1000 {
+    c = Char.of(u32(code)) else continue
+    parts_words = space_ranges.any(((first, last)) => first <= code <= last)
+      or LineEnd.all.any(end => end.text == "{c}")
+      or c is ',' | ';' | '.'
+    steps = tidied("wait{c}stop") catch _ { "refused" }
+    expect (code, steps == "wait, stop") == (code, parts_words)
+  }
 }
 
 // The claims on `parse` would all hold if it refused every answer.

@@ -1,3 +1,6 @@
+import ./answers
+import ./helpers { Space, respaced }
+
 // Returns each answer as (name, puzzle, line number, text).
 fn answers_in(text: Str) -> List<(Text, Int, Int, Text)> {
   parse(text, puzzle_count: 3).flat_map(pupil => {
@@ -44,6 +47,42 @@ test "no space or unseen character hides a heading" {
   lead = each("  ", "\t", "\u{a0}", "\u{3000}", "\u{feff}", " \u{200b} ")
   expect answers_in("Name: Ada\nPuzzle 1:stop\n{lead}Name: Ben\n{lead}Puzzle 2:wait")
     == [("Ada", 1, 2, "stop"), ("Ben", 2, 4, "wait")]
+}
+
+// Lines with spaces wherever they might matter, though not in a name.
+const spaced_lines: List<Text> = [
+  " Name:Ben",
+  "Name :Cy",
+  "  Puzzle 2: turn A B",
+  "Puzzle 3: ",
+  "Puzzle  3:",
+  "Puzzle 3 :",
+  " ",
+  " # 3 Ada",
+  "# as in puzzle 2: wait",
+  " 1 . wait for B ",
+  " 2) start , wait 4:00",
+  "turn a timer",
+  "wait #2",
+  "tu rn A",
+]
+
+// Returns the mistake in a class file, or else each answer's steps or mistake.
+fn reading(text: Str) -> List<Text> {
+  found = answers_in(text) catch e { return ["refused at {e.line_number}: {e.reason}"] }
+  found.map(((name, number, _, answer)) => {
+    steps = "{answers.parse(answer, 2)}" catch e { "{e.line_number}: {e.reason}" }
+    "{name}, {number}: {steps}"
+  })
+}
+
+test "swapping spaces for other spaces or unseen characters changes nothing" (
+  picks: [u8; 3],
+  spaces: [Space; 5],
+) {
+  lines = picks.map(pick => spaced_lines[Int(pick) % spaced_lines.size])
+  text = "Name:Ada\nPuzzle 1:\n{each(spaced_lines)}\n{lines.join("\n")}"
+  expect reading(respaced(text, spaces)) == reading(text)
 }
 
 test "lines end as they do in an answer" {

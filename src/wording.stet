@@ -1,11 +1,26 @@
 // What an answer says, word by word, as README.md describes it. `answers.parse` is proved against
 // this. None of it runs, and it shares no list of words with the code that it judges.
+import unicode
 import ./answers { Action }
 import ./times
 
 // One thing that an answer says. Each step is a verb, and then the timers or the time that it
 // names.
 pub spec type Term = turn | wait | start | stop | timer(Int) | length(Int) | unknown
+
+// Says whether a character is some kind of space, or can't be seen, and doesn't end a line.
+pub spec fn counts_as_space(c: Char) -> Bool {
+  if c is '\n'..='\r' | '\u{85}' | '\u{2028}' | '\u{2029}' { return false }
+
+  c.is_space()
+    or c is '\u{0}'..='\u{1f}' | '\u{7f}'..='\u{9f}'
+    or unicode.is_default_ignorable(c)
+    or c is '\u{2800}' | '\u{fff9}'..='\u{fffb}' | '\u{13430}'..='\u{1343f}'
+}
+
+pub spec fn spaced(text: Str) -> Text {
+  Text.from_chars(text.char_list().map(c => if counts_as_space(c) { ' ' } else { c }))
+}
 
 // Splits an answer at each of Unicode's line endings.
 pub spec fn lines_in(text: Str) -> List<Str> {
