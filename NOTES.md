@@ -33,6 +33,8 @@
 15. The program picks the same puzzles with `--extra` as without it.
 16. `score` numbers the puzzles just as the sheet printed with the same options does.
 17. No option that I give is silently replaced by another.
+18. Swapping an answer's spaces for other spaces or unseen characters never changes its mark, or
+    whether it's refused.
 
 ## Other rules
 - A turn is one timer turned over, and a move is all the turns at one moment. Waiting is free.
@@ -62,14 +64,15 @@
 - The search for the extra puzzle ends as soon as it's found. Beyond `--max-turns`, it gives up at the
   same size as `explore`, counting what it has searched up to there. So exit code 4 leaves it open
   whether the time can be measured.
-- The spaces before a heading may be tabs, any of Unicode's spaces, or characters that can't be seen,
-  such as the byte order mark of a file that was joined on. Otherwise one pupil's answers could go
-  to the pupil above.
+- The characters that count as a space are Unicode's spaces, its control characters and those that
+  it calls default ignorable, and also U+2800 (blank braille), U+FFF9 to U+FFFB and U+13430 to U+1343F.
+  That goes for headings too, so a tab may part "Puzzle" from its number.
 - A heading has no space before its colon, and just one between "Puzzle" and its digits.
   `Puzzle 01:` is puzzle 1.
-- A name is all the rest of its line, even a `#` and what follows it.
+- A name is all the rest of its line, even a `#` and what follows it. Only Unicode's spaces are
+  trimmed from it, so any other unseen character, even at either end, is part of the name.
 - A line such as `#1 turn B` isn't a comment outside an answer either, so the class file is refused.
 - In a class file, bytes that aren't UTF-8 become the replacement character before names are compared.
-- `score` prints control characters in a name or a reason as escapes, as `mark` does in its messages.
+- `score` prints control characters in a name as escapes, as `mark` does in its messages.
 - `--help` prints the help as soon as it's reached, so it isn't refused for being given twice.
 - A closed pipe exits with 141, and `--help` to a full disk with 101, though other lost output gives 3.

@@ -73,6 +73,9 @@ The same options always give the same sheet.
 | `start`, `stop` | Start and stop timing. Left out, they're the answer's beginning and end. |
 
 Capitals, commas, numbered lines, `# comments` and words such as "and", "then" and "the" are fine.
+Every kind of space, and every character that can't be seen, counts as one ordinary space, even in
+the middle of a word. That includes control characters, but line endings still end lines.
+
 Wording that could be misread is refused, with the line, and the answer isn't marked:
 - "until", "run", "runs" and "out" can only be part of a wait. `wait until A runs out` is fine, but
   `turn A until B runs out` and `Turn B. A runs out.` are refused. Write `wait for A`.
@@ -139,8 +142,10 @@ exactly as it is in the file.
 
 A line that begins with "name" or "puzzle", in capitals or not and after any spaces, is a heading.
 `Name:` begins a pupil, whose name is the rest of that line, trimmed. `Puzzle N:` begins an answer,
-which runs to the next heading. Answers may come in any order. The whole file is refused if it has no
-pupils, or else, with the line of the first mistake, if it has:
+which runs to the next heading. Answers may come in any order. Outside a name, spaces and unseen
+characters are read as `mark` reads them.
+
+The whole file is refused if it has no pupils, or else, with the line of the first mistake, if it has:
 - a heading in any other form, or an empty name
 - exactly the same name twice, or the same puzzle twice for one pupil
 - a puzzle that isn't on the sheet, or that comes before any name
@@ -171,6 +176,8 @@ giving each result its exit code are only tested.
 - If an answer is read, its steps are just what its words say, in order. No step, timer or time is
   added or dropped, and only comments, step numbers, punctuation and words such as "the" are left
   out. It names only timers that are there, starts the timing once at most, and ends at any `stop`.
+- Swapping an answer's spaces for other spaces or unseen characters changes neither its steps nor
+  whether it's refused.
 - A step only turns a timer more than once if its letter was written that often.
 - The first four kinds of unclear wording above are always refused.
 - After each step, the replay has the sand, clock, timing, turns and moves that the rules give, up
@@ -219,6 +226,8 @@ like a pupil's answer, and the program stops unless it's correct, in the stated 
   the replay's table with the replay. Each rule on the sheet is tried on an answer that depends on it.
 - Understanding each line of a class file: telling headings, blank lines and comments from other
   lines, reading a heading's name or number, and keeping the steps on the same line as `Puzzle N:`.
+- That swapping the spaces of a class file, outside its names, doesn't change how it's divided up or
+  whether it's refused.
 - That a repeated name is refused, and that a well-written class file isn't.
 - That `score` numbers its puzzles as the printed sheet does. The two commands share the code that
   sets them, and a printed key, with or without `--extra`, is handed in and has to get full points.

@@ -1,4 +1,5 @@
 // Written answers, such as "turn A and B, wait for A, start, wait for B, stop".
+import unicode
 import ./sand { Timer, letters }
 import ./times { Time }
 import ./wording { Term, is_well_formed, meaning, names_real_timers, step_terms, terms_of }
@@ -25,7 +26,7 @@ const filler_words: List<Text> = [
 // Besides LF. CR LF comes before CR, so that it ends just one line.
 const other_line_endings = ["\r\n", "\r", "\u{b}", "\u{c}", "\u{85}", "\u{2028}", "\u{2029}"]
 
-const separators = ascii_set(" \t,;.")
+const separators = ascii_set(" ,;.")
 
 pub fn Action.written(self) -> Text {
   match self {
@@ -56,7 +57,7 @@ pub fn parse(text: Str, timer_count: Int) -> List<Action> {
     every line in lines { not wording.has_hash_number(line) }
   }
 
-  words = split_words(text)
+  words = split_words(with_plain_spaces(text))
   expect_clear_wording(words)
   proof wording.keeps_each_hash(lines)
   proof says_its_texts(words, timer_count)
@@ -147,6 +148,27 @@ pub fn with_plain_endings(text: Str) -> Text {
   var plain: Text = text.trim_prefix("\u{feff}")
   for ending in other_line_endings { plain = plain.replace(ending, "\n") }
   plain
+}
+
+// Makes every kind of space, and every character that can't be seen, one ordinary space. Line
+// endings stay as they are.
+pub fn with_plain_spaces(text: Str) -> Text {
+  claim result == wording.spaced(text)
+
+  Text.from_chars(text.char_list().map(c => if is_unseen(c) { ' ' } else { c }))
+}
+
+fn is_unseen(c: Char) -> Bool {
+  claim result == wording.counts_as_space(c)
+
+  match c {
+    '!'..='~' | '\n'..='\r' | '\u{85}' | '\u{2028}' | '\u{2029}' => false
+    '\u{0}'..='\u{a0}' => true  // the control characters, the space and the no-break space
+
+    // Unicode doesn't list the blank braille pattern, or these marks of layout, as either kind.
+    '\u{2800}' | '\u{fff9}'..='\u{fffb}' | '\u{13430}'..='\u{1343f}' => true
+    else => c.is_space() or unicode.is_default_ignorable(c)
+  }
 }
 
 spec fn texts(words: [Word]) -> List<List<u8>> { words.map(word => word.text.bytes) }

@@ -103,14 +103,14 @@ fn Line.is_heading(self) -> Bool { self is :name(_) | :puzzle(_, _) | :bad_headi
 
 fn classify(line: Str) -> Line {
   // If something unseen could hide a name, that pupil's answers would go to the pupil above.
-  (_, body) = unicode.split_prefix_where(line, c => c.is_space() or unicode.is_default_ignorable(c))
-  (head, after_colon) = body.cut(':')
-  label = head.lower_ascii()
+  plain = answers.with_plain_spaces(line).lower_ascii()
+  body = plain.trim_start()
+  (label, _) = body.cut(':')
   if not label.starts_with("name") and not label.starts_with("puzzle") {
     return if body.is_empty() or is_comment(body) { :blank } else { :writing }
   }
 
-  rest = after_colon else return :bad_heading
+  (_, some(rest)) = line.cut(':') else return :bad_heading
   if label == "name" { return :name(unicode.trim(rest)) }
 
   digits = label.strip_prefix("puzzle ") else return :bad_heading

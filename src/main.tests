@@ -671,7 +671,7 @@ test "score lines up wide names, and prints no control character of a pupil's" w
       Al\\x1b[A      ?        0?
       Solved        0
 
-      Al\\x1b[A, puzzle 1: Not marked: line 3: expected a timer (A), but found "\\x1b[2j"
+      Al\\x1b[A, puzzle 1: Not marked: line 3: expected a timer (A), but found "[2j"
 
       """
   })

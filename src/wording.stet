@@ -41,7 +41,7 @@ pub spec fn words_in(lines: [Str]) -> List<List<u8>> { lines.flat_map(line => wo
 pub spec fn words_on(line: [u8]) -> List<List<u8>> {
   body = after_number(line[..line.find_or_end('#')])
   words = body.lower_ascii()
-    .split_where(byte => byte is ' ' | '\t' | ',' | ';' | '.')
+    .split_where(byte => byte is ' ' | ',' | ';' | '.')
     .filter(word => word.size > 0)
   if has_hash_number(line) { words + ["#".bytes] } else { words }
 }
