@@ -809,6 +809,40 @@ test "a pupil's page needs their exact name, and a class file with no mistake" w
   })
 }
 
+test "a tab in a name is a space in the table and the notes" with scenarios {
+  input = "Name: Ada\tLee\nPuzzle 1: # puzzle 2 was hard\n\n1) turn A B\n2) wait, start\n4) wait\n"
+    + "Puzzle 2: 1. turn A\n2. wait\n"
+  with_tool(() => {
+    expect run_command(score_three, input: input) == CommandResult {
+      stdout: """
+        Timers: A = 4:00, B = 7:00. At most 4 moves.
+
+        Puzzle      1     2     3
+        Measure  3:00  1:00  9:00  Out of 6
+        Ada Lee     2     0     -         2
+        Solved      1     0     0
+
+        Ada Lee, puzzle 2: Not correct: it measures 4:00, not 1:00.
+
+        """,
+    }
+  })
+}
+
+test "a name is the same with a tab as with a space" with scenarios {
+  names = ["Ada Lee", "Ada\tLee"]
+  first = each(names)
+  second = each(names)
+  with_tool(() => {
+    page = run_command("{score_three} --pupil '{second}'", input: "Name: {first}")
+    expect page.exit_code == 0 and page.stdout.starts_with("Name: Ada Lee\n")
+    expect run_command(score_three, input: "Name: {first}\nName: {second}") == CommandResult {
+      exit_code: 2,
+      stderr: "sandtimer: line 2 of the class file: there's already a pupil called \"Ada Lee\"\n",
+    }
+  })
+}
+
 // Pieces of answers to the sheet of `score_three`: right, wasteful, wrong, empty and refused.
 const answer_pieces: List<Text> = [
   "turn A B, wait, start, wait",
