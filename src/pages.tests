@@ -1,6 +1,7 @@
 // The proofs stop short of the printed pages, so these tests read each page back, as a teacher
 // would, and compare it with a model.
-import ./helpers { fewest_turns_by_model, in_seconds }
+import ./classes
+import ./helpers { fewest_turns_by_model, in_seconds, space_ranges }
 
 // Some of these are over a minute, so that both halves of a time are read.
 type Length = Int where 1 <= it <= 70
@@ -153,4 +154,18 @@ test "a printed replay shows each step beside the scene that follows it" (
   expect paragraphs[2].starts_with(
     if replay.verdict is :correct { "Correct:" } else { "Not correct:" }
   )
+}
+
+test "a name is printed the same way everywhere, whatever space or unseen character is in it" {
+  sheet = worksheets.choose(searched([240], 1, none), 1)
+  for (first, last) in space_ranges {
+    for code in first..=last {
+      c = Char.of(code) else panic("no range has a surrogate")
+      card = scoring.card(classes.parse("Name: A{c}{c}z\nPuzzle 1: wait", 1)[0], sheet)
+      shown = if c == '\t' { "A  z" } else { "{system.unquoted_line("A{c}{c}z")}" }
+      page = class_scores(in_seconds([240]), 1, sheet, [card])
+      expect page.contains("\n{shown}  ") and page.contains("\n{shown}, puzzle 1: ")
+      expect pupil_scores(sheet, card).starts_with("Name: {shown}\n")
+    }
+  }
 }
