@@ -138,7 +138,7 @@ Give `score` the same timers, `--moves`, `--puzzles`, `--max-turns` and `--extra
 
 "Solved" counts the correct answers. `--pupil NAME` prints a page to hand back in place of the table,
 with that pupil's points, all that `mark` prints for each answer, and the total. The name has to be
-exactly as it is in the file.
+exactly as it is in the file, except that in both places each tab inside a name is read as one space.
 
 A line that begins with "name" or "puzzle", in capitals or not and after any spaces, is a heading.
 `Name:` begins a pupil, whose name is the rest of that line, trimmed. `Puzzle N:` begins an answer,
@@ -228,7 +228,8 @@ like a pupil's answer, and the program stops unless it's correct, in the stated 
   lines, reading a heading's name or number, and keeping the steps on the same line as `Puzzle N:`.
 - That swapping the spaces of a class file, outside its names, doesn't change how it's divided up or
   whether it's refused.
-- That a repeated name is refused, and that a well-written class file isn't.
+- That a tab in a name is a space, that a repeated name is refused, and that a well-written class
+  file isn't.
 - That `score` numbers its puzzles as the printed sheet does. The two commands share the code that
   sets them, and a printed key, with or without `--extra`, is handed in and has to get full points.
 - What `score` prints, including its totals and line numbers. For generated classes, each row and

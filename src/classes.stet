@@ -111,12 +111,15 @@ fn classify(line: Str) -> Line {
   }
 
   (_, some(rest)) = line.cut(':') else return :bad_heading
-  if label == "name" { return :name(unicode.trim(rest)) }
+  if label == "name" { return :name(without_tabs(unicode.trim(rest))) }
 
   digits = label.strip_prefix("puzzle ") else return :bad_heading
   number = digits.parse_digits(10) else return :bad_heading
   :puzzle(number, rest)
 }
+
+// A name that's pasted from a spreadsheet has tabs between its words.
+pub fn without_tabs(name: Str) -> Text { name.replace("\t", " ") }
 
 // As in an answer, "#1" may be the number of a step.
 fn is_comment(text: Str) -> Bool { text.starts_with("#") and text.get(1) is not some('0'..='9') }

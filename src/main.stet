@@ -323,7 +323,9 @@ fn score(lengths: Lengths, options: Score) -> Outcome {
   claim before pages.pupil_scores(listed, shown) {
     (any set_puzzles(_) returned puzzles { identical(listed, puzzles) })
       and any classes.parse(_) returned class {
-        any named in class { options.pupil == named.name and shown.is_fair(named, listed) }
+        options.pupil is some(given) and any named in class {
+          named.name == given.replace("\t", " ") and shown.is_fair(named, listed)
+        }
       }
   }
 
@@ -345,7 +347,8 @@ fn score(lengths: Lengths, options: Score) -> Outcome {
     return complain(:bad_input, "the class file has no pupils. Begin each as in: Name: Ada")
   }
 
-  if options.pupil is some(name) {
+  if options.pupil is some(given) {
+    name = classes.without_tabs(given)
     pupil = pupils.first_where(pupil => pupil.name == name)
       else return complain(:bad_input, "the class file has no pupil called \"{name}\"")
     card = scoring.card(pupil, sheet)
