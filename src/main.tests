@@ -647,6 +647,31 @@ test "score refuses a class file at its first mistake" with scenarios {
   })
 }
 
+// Expects no scores, and a message that gives the line and shows how to write a heading.
+fn expect_class_refusal(result: CommandResult, line_number: Int, advice: Str) {
+  expect (result.exit_code, result.stdout) == (2, "")
+  expect result.stderr.starts_with("sandtimer: line {line_number} of the class file: ")
+  expect result.stderr.contains(advice)
+}
+
+test "a heading that doesn't begin its line isn't lost" with scenarios {
+  (input, line_number) = each(
+    (
+      "Name: Ada\nPuzzle 2: turn A, wait # guessName: Ben\nPuzzle 1: turn A B, wait, start, wait\n",
+      2,
+    ),
+    ("Name: Ada\nPuzzle 2: turn A, wait\n# Name: Ben\nPuzzle 1: turn A B, wait, start, wait\n", 3),
+    (
+      "Name: Ada\nName: Ben\nPuzzle 1: turn A B, wait, start, wait\n## PUZZLE 2:\nturn A, wait, turn A, wait\n",
+      4,
+    ),
+  )
+  command = "score 4 7 --moves 4 {each("", "--pupil Ada")}"
+  with_tool(() => {
+    expect_class_refusal(run_command(command, input: input), line_number, advice: "begin a line")
+  })
+}
+
 test "score refuses a class file that's missing or has no pupils" with scenarios {
   with_tool(() => {
     expect run_command(score_three, input: each("", "# Logic club\n\n")) == CommandResult {
