@@ -32,6 +32,11 @@ pub fn parse(text: Str, puzzle_count: Int) -> List<Pupil> {
   claim if succeeds { result.size == count_names(written) }
   claim if succeeds { has_only_own_answers(result, written, puzzle_count) }
 
+  // Each "Name:" and "Puzzle N:" is its line's heading, and so is kept as above.
+  claim if succeeds {
+    every line in written { hides_no_heading(line) }
+  }
+
   plain = answers.with_plain_endings(text)
   lines = plain.lines()
 
@@ -138,6 +143,24 @@ spec fn is_kept(lines: [Str], at: Int, pupils: [Pupil]) -> Bool {
     :blank => true
     :writing => ends_in_an_answer(lines[..at])
   }
+}
+
+// This looks for headings in the text itself, so it would notice one that `classify` missed.
+spec fn hides_no_heading(line: Str) -> Bool {
+  plain = wording.spaced(line).lower_ascii()
+  every at in 0..plain.size {
+    if has_heading_at(plain, at) {
+      (every byte in plain.bytes[..at] { byte.is_space() })
+        and classify(line) is :name(_) | :puzzle(_, _)
+    }
+  }
+}
+
+spec fn has_heading_at(text: [u8], at: Int) -> Bool {
+  appears_at(text, "name:", at)
+    or (appears_at(text, "puzzle ", at) and any colon in at + 8..text.size {
+      text[colon] == ':' and every digit in at + 7..colon { '0' <= text[digit] <= '9' }
+    })
 }
 
 spec fn has_only_own_answers(pupils: [Pupil], lines: [Str], puzzle_count: Int) -> Bool {

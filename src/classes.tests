@@ -117,6 +117,33 @@ test "a heading in any other form is refused, even inside an answer" {
     == "3: write a heading as in \"Name: Ada\" or \"Puzzle 1:\""
 }
 
+test "a heading is refused wherever else it is on a line" (spaces: [Space; 3]) {
+  lead =
+    each("#", "# ", "##", "1. ", "wait, ", "sur", "é", "Name: Ben", "Name:", "Puzzle 2: # guess")
+  heading = each("Name:", "nAME:", "Puzzle 3:", "PUZZLE 03:", "puzzle 99999999999999999999:")
+  line = respaced("{lead}{heading} wait", spaces)
+  expect complaint("Name: Ada\n{each("", "Puzzle 1: stop")}\n{line}\nName:")
+    == "3: \"Name:\" and \"Puzzle N:\" can only begin a line, and can't be in a comment or a name"
+}
+
+// The claims on `parse` would all hold if it refused every file.
+test "what only resembles a heading may be in a comment or a name" {
+  words = each(
+    "puzzle 2 was hard",
+    "my name is: Cy",
+    "names:",
+    "name :",
+    "puzzle:",
+    "puzzle :",
+    "puzzle2:",
+    "puzzle  2:",
+    "puzzle 2 :",
+    "puzzle 2a:",
+    "puzzle 2",
+  )
+  expect names_in("# {words}\nName: Ada {words}\nPuzzle 1: wait # {words}") == ["Ada {words}"]
+}
+
 test "says where each other mistake is" {
   expect complaint("Name: Ada\nName:{each("", " \t", "\u{a0}")}") == "2: the name is empty"
   expect complaint("Name: Ada\nName: Ben\nname:Ada ") == "3: there's already a pupil called \"Ada\""
