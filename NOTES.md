@@ -35,6 +35,7 @@
 17. No option that I give is silently replaced by another.
 18. Swapping an answer's spaces for other spaces or unseen characters never changes its mark, or
     whether it's refused.
+19. Every `Name:` and `Puzzle N:` is obeyed, or the class file is refused.
 
 ## Other rules
 - A turn is one timer turned over, and a move is all the turns at one moment. Waiting is free.
@@ -68,7 +69,8 @@
   it calls default ignorable, and also U+2800 (blank braille), U+FFF9 to U+FFFB and U+13430 to U+1343F.
   That goes for headings too, so a tab may part "Puzzle" from its number.
 - A heading has no space before its colon, and just one between "Puzzle" and its digits.
-  `Puzzle 01:` is puzzle 1.
+  `Puzzle 01:` is puzzle 1. Only that form is refused later in a line, so `# Puzzle2:` and `# Name :`
+  are comments. In looking for one, an unseen character counts as a space even inside a name.
 - A name is all the rest of its line, even a `#` and what follows it. Only Unicode's spaces are
   trimmed from it, so any other unseen character, even at either end, is part of the name.
 - A line such as `#1 turn B` isn't a comment outside an answer either, so the class file is refused.

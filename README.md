@@ -147,6 +147,8 @@ characters are read as `mark` reads them.
 
 The whole file is refused if it has no pupils, or else, with the line of the first mistake, if it has:
 - a heading in any other form, or an empty name
+- `Name:` or `Puzzle N:`, in capitals or not, anywhere but as its line's heading, even inside a
+  comment, a name or a longer word. `# puzzle 2 was hard` is fine
 - exactly the same name twice, or the same puzzle twice for one pupil
 - a puzzle that isn't on the sheet, or that comes before any name
 - anything but blank lines and comments outside an answer
@@ -202,6 +204,7 @@ giving each result its exit code are only tested.
 - The class has just the pupils in the `Name:` headings, in order. Each answer is all the text from
   its heading to the next, and goes to that puzzle and to the pupil last named. No answer is dropped
   or made up. A file with writing outside an answer is refused, unless that's a comment.
+- If a file is read, each `Name:` and `Puzzle N:` in it begins its line and is taken for a heading.
 - Each answer is read and judged as `mark` would do it. It's left unmarked exactly when `mark` would
   refuse it, and counts as no answer exactly when it's missing or has no steps.
 - An answer gets 2 points exactly when it's correct and no correct answer has fewer turns. Any other

@@ -11,11 +11,14 @@ pub data Pupil {
   answers: Map<Int, Answer>,  // by the puzzle's number
 }
 
+const digits = ascii_set("0123456789")
+
 type Line =
   | name(Text)
   | puzzle(Int, Text)  // its number, and what follows the colon
   | bad_heading
-  | blank  // or just a comment
+  | stray_heading  // one that doesn't begin the line
+  | blank          // or just a comment
   | writing
 
 // Reads the pupils in order, for a sheet of this many puzzles, or fails at the first mistake. The
@@ -49,6 +52,7 @@ pub fn parse(text: Str, puzzle_count: Int) -> List<Pupil> {
 
     spec earlier = pupils
     line_number = at + 1
+    proof sees_each_heading(line)
     match classify(line) {
       :name(name) => {
         if name.is_empty() { fail mistake(line_number, "the name is empty") }
@@ -72,6 +76,10 @@ pub fn parse(text: Str, puzzle_count: Int) -> List<Pupil> {
       :bad_heading => {
         fail mistake(line_number, "write a heading as in \"Name: Ada\" or \"Puzzle 1:\"")
       }
+      :stray_heading => fail mistake(
+        line_number,
+        "\"Name:\" and \"Puzzle N:\" can only begin a line, and can't be in a comment or a name",
+      )
       :blank => {}
       :writing => if not is_in_answer {
         fail mistake(line_number, "this isn't part of an answer. Begin one as in: Puzzle 1:")
@@ -104,12 +112,14 @@ fn up_to_next_heading(first_line: Str, later: [Str]) -> Text {
 
 fn mistake(line_number: Int, reason: Str) -> Unreadable { Unreadable { line_number, reason } }
 
-fn Line.is_heading(self) -> Bool { self is :name(_) | :puzzle(_, _) | :bad_heading }
+fn Line.is_heading(self) -> Bool { self is not :blank | :writing }
 
 fn classify(line: Str) -> Line {
   // If something unseen could hide a name, that pupil's answers would go to the pupil above.
   plain = answers.with_plain_spaces(line).lower_ascii()
   body = plain.trim_start()
+  if has_later_heading(body) { return :stray_heading }
+
   (label, _) = body.cut(':')
   if not label.starts_with("name") and not label.starts_with("puzzle") {
     return if body.is_empty() or is_comment(body) { :blank } else { :writing }
@@ -118,9 +128,26 @@ fn classify(line: Str) -> Line {
   (_, some(rest)) = line.cut(':') else return :bad_heading
   if label == "name" { return :name(without_tabs(unicode.trim(rest))) }
 
-  digits = label.strip_prefix("puzzle ") else return :bad_heading
-  number = digits.parse_digits(10) else return :bad_heading
+  numeral = label.strip_prefix("puzzle ") else return :bad_heading
+  number = numeral.parse_digits(10) else return :bad_heading
   :puzzle(number, rest)
+}
+
+// Says whether "name:" or "puzzle N:" comes anywhere but at the very beginning.
+fn has_later_heading(text: [u8]) -> Bool {
+  claim result == any at in 1..text.size { has_heading_at(text, at) }
+
+  for at in 1..text.size {
+    if begins_with_heading(text[at..]) { return true }
+  }
+
+  false
+}
+
+fn begins_with_heading(text: [u8]) -> Bool {
+  rest = text.strip_prefix("puzzle ") else return text.starts_with("name:")
+  end = rest.skip(0, digits)
+  end > 0 and rest.get(end) is some(':')
 }
 
 // A name that's pasted from a spreadsheet has tabs between its words.
@@ -139,7 +166,7 @@ spec fn is_kept(lines: [Str], at: Int, pupils: [Pupil]) -> Bool {
     :puzzle(number, _) => owner is some(pupil)
       and pupil.answers.get(number) is some(answer)
       and answer.line_number == at + 1
-    :bad_heading => false
+    :bad_heading | :stray_heading => false
     :blank => true
     :writing => ends_in_an_answer(lines[..at])
   }
@@ -196,8 +223,21 @@ spec fn ends_in_an_answer(lines: [Str]) -> Bool {
   last = lines.last() else return false
   match classify(last) {
     :puzzle(_, _) => true
-    :name(_) | :bad_heading => false
+    :name(_) | :bad_heading | :stray_heading => false
     :blank | :writing => ends_in_an_answer(lines[..lines.size - 1])
+  }
+}
+
+proof fn sees_each_heading(line: Str) {
+  spec plain = wording.spaced(line).lower_ascii()
+  spec body = plain.trim_start()
+  spec indent = plain.size - body.size
+
+  claim classify(line) is :bad_heading | :stray_heading or hides_no_heading(line)
+
+  prove every at in 0..indent { plain[at].is_space() }
+  prove every at in indent..plain.size {
+    has_heading_at(plain, at) == has_heading_at(body, at - indent)
   }
 }
 

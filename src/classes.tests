@@ -23,16 +23,16 @@ test "an answer runs from its colon to the next heading" {
 
     Name: Ada
     Puzzle 3: turn A, wait 4:00
-    # Name: Cy
+    # Name Cy
 
-    1. Puzzle 2: stop
+    and Puzzle 2 stop
     PUZZLE 01:wait
     Name: Ben
     Puzzle 3:
     turn B
     """
   expect answers_in(text) == [
-    ("Ada", 3, 4, " turn A, wait 4:00\n# Name: Cy\n\n1. Puzzle 2: stop"),
+    ("Ada", 3, 4, " turn A, wait 4:00\n# Name Cy\n\nand Puzzle 2 stop"),
     ("Ada", 1, 8, "wait"),
     ("Ben", 3, 10, "\nturn B"),
   ]
@@ -156,7 +156,7 @@ test "says where each other mistake is" {
 
 test "only blank lines and comments may be outside an answer" {
   before = each("\n\n\n", "# club\nName: Ada\n\n", "Name: Ada\nPuzzle 1: wait\nName: Ben\n")
-  expect complaint("{before}{each("", " \t", "#", "  # 3 Ada", "##3", "#Name: Cy")}\n") == "none"
+  expect complaint("{before}{each("", " \t", "#", "  # 3 Ada", "##3", "#Name Cy")}\n") == "none"
   expect complaint("{before}{each("wait", "#1 turn B", " #3 Ada", "1.", ",", "the # end")}\n")
     == "4: this isn't part of an answer. Begin one as in: Puzzle 1:"
 }

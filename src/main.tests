@@ -876,7 +876,7 @@ const answer_pieces: List<Text> = [
   "turn A",
   "wait 1:00",
   "",
-  "# Name: Cy",
+  "# Name Cy",
   "#2",
   "a timer",
   "\u{feff}stop",
