@@ -672,6 +672,14 @@ test "a heading that doesn't begin its line isn't lost" with scenarios {
   })
 }
 
+test "an answer that's numbered as on the sheet doesn't join the answer above" with scenarios {
+  input = "Name: Ada\nPuzzle 1: turn A B, wait, start, wait\n2. turn A, wait, turn A, wait\n"
+  command = "score 4 7 --moves 4 {each("", "--pupil Ada")}"
+  with_tool(() => {
+    expect_class_refusal(run_command(command, input: input), line_number: 3, advice: "Puzzle 2:")
+  })
+}
+
 test "score refuses a class file that's missing or has no pupils" with scenarios {
   with_tool(() => {
     expect run_command(score_three, input: each("", "# Logic club\n\n")) == CommandResult {
