@@ -40,6 +40,13 @@ pub fn parse(text: Str, puzzle_count: Int) -> List<Pupil> {
     every line in written { hides_no_heading(line) }
   }
 
+  // No answer has a first step number that could be the number of another puzzle's answer.
+  claim if succeeds {
+    every pupil in result {
+      every _, answer in pupil.answers { wording.is_numbered_from_one(answer.text) }
+    }
+  }
+
   plain = answers.with_plain_endings(text)
   lines = plain.lines()
 

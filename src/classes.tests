@@ -144,6 +144,48 @@ test "what only resembles a heading may be in a comment or a name" {
   expect names_in("# {words}\nName: Ada {words}\nPuzzle 1: wait # {words}") == ["Ada {words}"]
 }
 
+// What a line of an answer may have after any step number.
+table Content | text: Str          | has_step: Bool {
+  nothing     | ""                 | false
+  comment     | " # 2. turn A"     | false
+  fillers     | " And then,"       | false
+  step        | " turn A. 2. wait" | true
+  unreadable  | " spin A"          | true
+  hash_number | " #2"              | true
+}
+
+type StepNumber = Int where 0 <= it <= 3
+data AnswerLine { number: StepNumber?, is_bracketed: Bool, content: Content }
+
+test "a file is refused at an answer's first step number, unless that's a 1 before every step" (
+  lines: List<AnswerLine>,
+  spaces: [Space; 3],
+) {
+  var answer = ""
+  for line in lines {
+    if line.number is some(number) {
+      answer.add(" {number}{if line.is_bracketed { ")" } else { " ." }}")
+    }
+
+    answer.add("{line.content.text}\n")
+  }
+
+  text = "Name: Ada\nPuzzle 3: 1. wait\nPuzzle 1:{respaced(answer, spaces)}\nPuzzle 2:\n01. wait"
+  if lines.find_where(line => line.number is not none) is some(first)
+      and (lines[first].number != 1 or lines[..first].any(line => line.content.has_step)) {
+    expect complaint(text).starts_with("{first + 3}: an answer's step numbers have to begin with 1")
+  } else {
+    expect complaint(text) == "none"
+  }
+}
+
+test "a step number is reported in its turn among the other mistakes" {
+  mistakes = ["2. wait", "# Name: Ben", "Name Ben", "Puzzle 4: 2. wait", "Puzzle 1:"]
+  expect complaint("Name: Ada\nPuzzle 1: stop\n{each(mistakes)}\n{each(mistakes)}")
+    .starts_with("3: ")
+  expect complaint("Name: Ada\nPuzzle 4:\n2. wait").starts_with("2: puzzle 4")
+}
+
 test "says where each other mistake is" {
   expect complaint("Name: Ada\nName:{each("", " \t", "\u{a0}")}") == "2: the name is empty"
   expect complaint("Name: Ada\nName: Ben\nname:Ada ") == "3: there's already a pupil called \"Ada\""

@@ -62,6 +62,20 @@ pub spec fn after_number(line: [u8]) -> [u8] {
   if is_number(line[..end].trim()) { line[end + 1..] } else { line }
 }
 
+// Returns the number that `after_number` leaves out of a line, before any comment.
+pub spec fn step_number(line: [u8]) -> Int? {
+  body = line[..line.find_or_end('#')]
+  digits = body[..try body.find_where(byte => byte is '.' | ')')].trim()
+  if is_number(digits) { value_of_digits(digits, 10) } else { none }
+}
+
+// Says whether an answer's first step number, if it has any, is 1 and has nothing said before it.
+pub spec fn is_numbered_from_one(text: Str) -> Bool {
+  lines = lines_in(spaced(text))
+  first = lines.find_where(line => step_number(line) is not none) else return true
+  step_number(lines[first]) == 1 and every word in words_in(lines[..first]) { says_nothing(word) }
+}
+
 spec fn is_number(text: [u8]) -> Bool {
   text.size > 0
     and (every byte in text { '0' <= byte <= '9' })
