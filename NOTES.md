@@ -28,6 +28,7 @@
 11. An answer written in just the words that the sheet teaches is read, and so is every key.
 12. `score` finds each answer right, wrong or refused just as `mark` would find it alone, for the
     puzzle with that number on the printed sheet. One that's read but has no steps shows `-`.
+    A class file that's refused has none of its answers marked.
 13. An answer gets 2 points exactly when it's correct and no correct answer has fewer turns.
 14. No step in a class file is dropped, or credited to another pupil or puzzle.
 15. The program picks the same puzzles with `--extra` as without it.
@@ -71,6 +72,9 @@
 - A heading has no space before its colon, and just one between "Puzzle" and its digits.
   `Puzzle 01:` is puzzle 1. Only that form is refused later in a line, so `# Puzzle2:` and `# Name :`
   are comments. In looking for one, an unseen character counts as a space even inside a name.
+- In deciding whether an answer's first step number comes before its steps, any word but those such
+  as "and" and "then" counts as a step, even one that can't be read. So `Puzzle 1: my answer`, with
+  `1. turn A` below it, has the file refused.
 - A name is all the rest of its line, even a `#` and what follows it. Only Unicode's spaces are
   trimmed from it, so any other unseen character, even at either end, is part of the name.
 - A line such as `#1 turn B` isn't a comment outside an answer either, so the class file is refused.

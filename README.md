@@ -152,6 +152,11 @@ The whole file is refused if it has no pupils, or else, with the line of the fir
 - exactly the same name twice, or the same puzzle twice for one pupil
 - a puzzle that isn't on the sheet, or that comes before any name
 - anything but blank lines and comments outside an answer
+- an answer whose first step number isn't 1, or comes after one of its steps. The sheet prints `2.`,
+  but an answer has to be headed `Puzzle 2:`
+
+Only an answer's first step number is checked. So if its steps begin with `1.`, a later answer that's
+headed just `2.` is still joined to it, with no warning.
 
 ## Exit codes
 
@@ -205,6 +210,7 @@ giving each result its exit code are only tested.
   its heading to the next, and goes to that puzzle and to the pupil last named. No answer is dropped
   or made up. A file with writing outside an answer is refused, unless that's a comment.
 - If a file is read, each `Name:` and `Puzzle N:` in it begins its line and is taken for a heading.
+- If a file is read, each answer's first step number is 1, and comes before all of its steps.
 - Each answer is read and judged as `mark` would do it. It's left unmarked exactly when `mark` would
   refuse it, and counts as no answer exactly when it's missing or has no steps.
 - An answer gets 2 points exactly when it's correct and no correct answer has fewer turns. Any other
@@ -231,6 +237,7 @@ like a pupil's answer, and the program stops unless it's correct, in the stated 
   lines, reading a heading's name or number, and keeping the steps on the same line as `Puzzle N:`.
 - That swapping the spaces of a class file, outside its names, doesn't change how it's divided up or
   whether it's refused.
+- That a refusal gives the line of the first mistake.
 - That a tab in a name is a space, that a repeated name is refused, and that a well-written class
   file isn't.
 - That `score` numbers its puzzles as the printed sheet does. The two commands share the code that

@@ -57,7 +57,8 @@ pub fn parse(text: Str, timer_count: Int) -> List<Action> {
     every line in lines { not wording.has_hash_number(line) }
   }
 
-  words = split_words(with_plain_spaces(text))
+  plain = with_plain_endings(with_plain_spaces(text))
+  words = split_words(plain.lines())
   expect_clear_wording(words)
   proof wording.keeps_each_hash(lines)
   proof says_its_texts(words, timer_count)
@@ -132,12 +133,10 @@ fn up_to_next_verb(words: [Word]) -> [Word] {
 }
 
 // Leaves out comments, the numbers of steps and punctuation.
-fn split_words(text: Str) -> List<Word> {
-  claim texts(result) == wording.words_in(wording.lines_in(text))
+fn split_words(lines: [Str]) -> List<Word> {
+  claim texts(result) == wording.words_in(lines)
 
   var words = List<Word>()
-  plain = with_plain_endings(text)
-  lines = plain.lines()
   for index, line in lines { add_words(edit words, line, line_number: index + 1) }
 
   words
@@ -177,7 +176,7 @@ fn add_words(edit words: List<Word>, line: Str, line_number: Int) {
   claim texts(words) == texts(old words) + wording.words_on(line)
 
   (before_comment, comment) = line.cut('#')
-  body = without_step_number(before_comment).lower_ascii()
+  body = cut_step_number(before_comment).1.lower_ascii()
   parts = body.bytes.split_where(byte => separators.has(byte))
   prove before_comment == line[..line.find_or_end('#')]
   prove body == wording.after_number(line[..line.find_or_end('#')]).lower_ascii()
@@ -193,17 +192,38 @@ fn add_words(edit words: List<Word>, line: Str, line_number: Int) {
   if comment?.bytes.first() is some('0'..='9') { words.push(Word { text: "#", line_number }) }
 }
 
-// Removes the "3." or "3)" from the front of a line.
-fn without_step_number(line: Str) -> Str {
-  claim result == wording.after_number(line)
+// Parts a line into any "3." or "3)" at its front, and the rest.
+fn cut_step_number(line: Str) -> (u64?, Str) {
+  claim result.1 == wording.after_number(line)
 
   for mark in [".", ")"] {
-    if line.cut_text(mark) is (number, some(rest)) and number.trim().to_u64() is not none {
-      return rest
+    if line.cut_text(mark) is (digits, some(rest)) and digits.trim().to_u64() is some(number) {
+      return (number, rest)
     }
   }
 
-  line
+  (none, line)
+}
+
+// Returns the line of an answer's first step number, unless that's a 1 that comes before every
+// step. A word that can't be read counts as a step, since it may have been meant as one.
+pub fn misnumbered_line(text: Str) -> Int? {
+  claim (result is none) == wording.is_numbered_from_one(text)
+
+  plain = with_plain_endings(with_plain_spaces(text))
+  lines = plain.lines()
+  first = try lines.find_where(line => step_number(line) is not none)
+  words = split_words(lines[..first])
+  prove every at, word in words { texts(words)[at] == word.text.bytes }
+  prove words.all(word => word.is_filler()) == texts(words).all(word => wording.says_nothing(word))
+  if step_number(lines[first]) == 1 and words.all(word => word.is_filler()) { return none }
+  first + 1
+}
+
+fn step_number(line: Str) -> u64? {
+  claim result == wording.step_number(line)
+
+  cut_step_number(line.cut('#').0).0
 }
 
 // Fails at the first wording whose meaning would be lost with the comments and the filler words.

@@ -107,6 +107,15 @@ fn Pupil.add(edit self, number: Int, take answer: Answer, puzzle_count: Int) {
     fail mistake(answer.line_number, "\"{@name}\" has already answered puzzle {number}")
   }
 
+  // The sheet numbers its puzzles as a pupil numbers steps, so this may be another puzzle's answer.
+  if answers.misnumbered_line(answer.text) is some(line_number) {
+    fail mistake(
+      answer.line_number + line_number - 1,
+      "an answer's step numbers have to begin with 1, before any step. "
+        + "If this begins another puzzle, head it as in: Puzzle 2:",
+    )
+  }
+
   @answers[number] = answer
 }
 

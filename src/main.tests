@@ -927,7 +927,10 @@ test "each pupil's row and page have what mark makes of each answer alone" (scri
         if answered.has(written.puzzle) { continue }
         answered.add(written.puzzle)
 
-        var answer = ""
+        // A first step number that came after a step would have the whole file refused.
+        numbered_at =
+          written.pieces.find_where(((piece, _)) => answer_pieces[piece].starts_with("1."))
+        var answer = if numbered_at is some(1..) { "1. " } else { "" }
         heading_line = line_number
         for (piece, ending) in written.pieces {
           answer.add("{answer_pieces[piece]} {["\r\n", "\r", "\u{2028}"][ending]}")
