@@ -144,6 +144,8 @@ fn split_words(lines: [Str]) -> List<Word> {
 
 // Drops a byte order mark, and makes every line ending an LF.
 pub fn with_plain_endings(text: Str) -> Text {
+  claim result.lines() == wording.lines_in(text)
+
   var plain: Text = text.trim_prefix("\u{feff}")
   for ending in other_line_endings { plain = plain.replace(ending, "\n") }
   plain
