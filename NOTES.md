@@ -1,13 +1,10 @@
 # Notes
 
 ## Open questions about the spec
-- `--extra` "adds one more puzzle", but what if the program has already picked that duration, as with
-  `worksheet 4 7 --moves 4 --extra 9`? Rule 9 forbids setting it twice, and rule 15 picking another.
-  For now the sheet has it once, and so no more puzzles than without `--extra`. A note on standard
-  error says so, and the exit code is as usual. Would you rather it were refused?
-- What if the extra time can't be measured within the move limit, as with
-  `worksheet 4 7 --moves 3 --extra 9`? Rule 1 forbids setting it. For now it's refused, with exit
-  code 2 and nothing on standard output. Would you rather have the sheet without it?
+- An unseen character counts as a space, so one in the middle of a heading's word makes `Na me: Ben`,
+  which is no heading. The answer above gets a `?`, and the answers below go to the pupil above, as
+  they do with any misspelled heading. Should that be refused, though rule 18 would then refuse a
+  plain `Na me:` too?
 
 ## Rules that must always hold
 1. Every puzzle on my worksheet can be solved within the move limit, and its key is such a solution.
@@ -61,6 +58,10 @@
 - If there are fewer puzzles than were asked for, the sheet has them all, a note on standard error
   says so, and the exit code is 0. `score` gives the same note, and scores out of that shorter sheet.
   The note counts only the puzzles that the program picks, and not the one from `--extra`.
+- If the program has already picked the `--extra` time, the sheet has it once, and so no more puzzles
+  than without `--extra`. A note on standard error says so, and the exit code is as usual.
+- An `--extra` time that can't be measured within the move limit is refused, with exit code 2 and
+  nothing on standard output.
 - The extra puzzle has the key that it would have if it had been picked, and its usual place in the
   order, by turns and then by duration.
 - The search for the extra puzzle ends as soon as it's found. Beyond `--max-turns`, it gives up at the

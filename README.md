@@ -25,7 +25,8 @@ The list covers durations up to 999999:59, and leaves out longer ones without sa
 
 Three awkward timers, such as 3:07, 5:13 and 11:29, take a few seconds at ten moves, and each further
 move nearly triples that. So a search stops once it's large (about a gigabyte), and says how many
-turns it covered. `--max-turns N` makes it go that far instead, whatever memory it takes.
+turns it covered. `--max-turns N` makes it go that far instead, whatever memory it takes. To search
+further, N has to exceed the turns that it covered.
 
 ## Print a worksheet and its key
 
@@ -45,7 +46,8 @@ The same options always give the same sheet.
 - If the program has picked that time already, the sheet has it once, and a note says so.
 - If the time can't be measured within the move limit, it's refused, and no sheet is printed.
 - If the search beyond `--max-turns` grows large, it gives up as `explore` does, and no sheet is
-  printed. A higher `--max-turns` makes it go further, but may change the other puzzles.
+  printed. To search further, `--max-turns` has to exceed the turns in the message. That may change
+  the other puzzles.
 
 ## Mark an answer
 
@@ -97,13 +99,16 @@ The program reads a few set words, not English, so other wording may not be read
 - `wait for a run out` and `wait for a stop` wait for A.
 - `turn A and the timer` turns only A.
 - `wait`, with a lone `7.` on the line below, is a plain `wait`, since that's taken for a step number.
+- A time after a plain `wait` is that wait's length, even after a full stop or on a new line. So an
+  answer that ends by noting its result, as in `wait. 8:00`, is read as `wait 8:00`.
 
 The replay's Action column shows how an answer was read, so look there if a mark surprises you.
 
 ## Score a class
 
 Give `score` the same timers, `--moves`, `--puzzles`, `--max-turns` and `--extra` as you gave
-`worksheet`, and a class file, by `--class FILE` or on standard input.
+`worksheet`, and a class file, by `--class FILE` or on standard input. `score` can't tell which options
+the sheet had, so check its "Measure" row against the sheet.
 
     $ cat week1.txt
     Name: Ada
@@ -157,6 +162,9 @@ The whole file is refused if it has no pupils, or else, with the line of the fir
 
 Only an answer's first step number is checked. So if its steps begin with `1.`, a later answer that's
 headed just `2.` is still joined to it, with no warning.
+
+A class file should be UTF-8, or its names may be garbled. Names that only look alike are different,
+such as "Zoë" with its accent stored in two ways, or a name with and without an unseen character.
 
 ## Exit codes
 

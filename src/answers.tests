@@ -257,6 +257,7 @@ test "README.md's examples of what isn't read as English are read as it says" {
   expect tidied("wait for a stop") == "wait for A, stop"
   expect tidied("turn A and the timer") == "turn A"
   expect tidied("wait\n7.") == "wait"
+  expect tidied(each("wait. 8:00", "wait\n8:00")) == "wait 8:00"
 }
 
 test "a separator beside a letter that isn't ASCII doesn't cut it" {

@@ -43,6 +43,17 @@ test "a name is the rest of its line, trimmed, and only the very same name is a 
     == ["Mary  Anne", "Zoë: 4B # late", "Ada", "ada"]
 }
 
+test "names that only look alike are different" {
+  names: List<Text> = [
+    "Zo\u{eb}",
+    "Zoe\u{308}",
+    "Zo\u{eb}\u{200f}",
+    "Zo\u{eb} B",
+    "Zo\u{eb}\u{a0}B",
+  ]
+  expect names_in(names.map(name => "Name: {name}\n").join("")) == names
+}
+
 test "no space or unseen character hides a heading" {
   lead = each("  ", "\t", "\u{a0}", "\u{3000}", "\u{feff}", " \u{200b} ")
   expect answers_in("Name: Ada\nPuzzle 1:stop\n{lead}Name: Ben\n{lead}Puzzle 2:wait")
