@@ -59,3 +59,18 @@ awk 'BEGIN {
 "$PROGRAM" score 4 7 --moves 4 --puzzles 3 < class > out
 grep -qE '^Solved +50000 +0 +0$' out
 test "$(grep -c 'Not correct' out)" = 100000
+
+# A first step number is found below 100,000 other lines.
+{ printf 'Name: Ada\nPuzzle 1:\n'; cat answer; echo '2. wait'; } > class
+code=0
+"$PROGRAM" score 4 7 --moves 4 < class > out 2> err || code=$?
+test "$code" = 2
+grep -qF 'line 100003 of the class file' err
+
+# One line has 500,000 unseen characters, and as many beginnings of a heading.
+awk 'BEGIN {
+  printf "Name: Ada\nPuzzle 1: turn A B, wait, start, wait #"
+  for (i = 0; i < 500000; i++) printf "puzzle\302\2401"
+}' > class
+"$PROGRAM" score 4 7 --moves 4 --puzzles 1 --max-turns 2 < class > out
+grep -qE '^Ada +2 +2$' out
