@@ -129,12 +129,16 @@ test "a heading in any other form is refused, even inside an answer" {
 }
 
 test "a heading is refused wherever else it is on a line" (spaces: [Space; 3]) {
-  lead =
-    each("#", "# ", "##", "1. ", "wait, ", "sur", "é", "Name: Ben", "Name:", "Puzzle 2: # guess")
-  heading = each("Name:", "nAME:", "Puzzle 3:", "PUZZLE 03:", "puzzle 99999999999999999999:")
-  line = respaced("{lead}{heading} wait", spaces)
-  expect complaint("Name: Ada\n{each("", "Puzzle 1: stop")}\n{line}\nName:")
-    == "3: \"Name:\" and \"Puzzle N:\" can only begin a line, and can't be in a comment or a name"
+  reason = "\"Name:\" and \"Puzzle N:\" can only begin a line, and can't be in a comment or a name"
+  leads = ["#", "# ", "##", "1. ", "wait, ", "sur", "é", "Name: Ben", "Name:", "Puzzle 2: # guess"]
+  headings = ["Name:", "nAME:", "Puzzle 3:", "PUZZLE 03:", "puzzle 99999999999999999999:"]
+  above = each("", "Puzzle 1: stop")
+  for lead in leads {
+    for heading in headings {
+      line = respaced("{lead}{heading} wait", spaces)
+      expect (line, complaint("Name: Ada\n{above}\n{line}\nName:")) == (line, "3: {reason}")
+    }
+  }
 }
 
 // The claims on `parse` would all hold if it refused every file.
