@@ -218,7 +218,7 @@ giving each result its exit code are only tested.
   its heading to the next, and goes to that puzzle and to the pupil last named. No answer is dropped
   or made up. A file with writing outside an answer is refused, unless that's a comment.
 - If a file is read, each `Name:` and `Puzzle N:` in it begins its line and is taken for a heading.
-- If a file is read, each answer's first step number is 1, and comes before all of its steps.
+- If a file is read, and an answer has step numbers, the first is 1 and comes before all its steps.
 - Each answer is read and judged as `mark` would do it. It's left unmarked exactly when `mark` would
   refuse it, and counts as no answer exactly when it's missing or has no steps.
 - An answer gets 2 points exactly when it's correct and no correct answer has fewer turns. Any other
