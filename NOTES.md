@@ -1,72 +1,57 @@
 # Notes
 
-## Open questions about the spec
-- An unseen character counts as a space, so one in the middle of a heading's word makes `Na me: Ben`,
-  which is no heading. The answer above gets a `?`, and the answers below go to the pupil above, as
-  they do with any misspelled heading. Should that be refused, though rule 18 would then refuse a
-  plain `Na me:` too?
-
 ## Rules that must always hold
-1. Every puzzle on my worksheet can be solved within the move limit, and its key is such a solution.
+1. Every puzzle on a worksheet can be solved within the move limit, and its key is such a solution.
 2. Nobody can solve a puzzle within the move limit in fewer turns than the worksheet says.
-3. If a duration of up to 999999:59 can be measured, the list has it, and it has nothing else. A list
+3. A worksheet never sets the same duration twice.
+4. The program picks the same puzzles with `--extra` as without it.
+5. If a duration of up to 999999:59 can be measured, the list has it, and it has nothing else. A list
    that stops short of those says so.
-4. A valid answer is marked correct, even if it differs from the key or takes more turns.
-5. An answer is never marked correct if it measures the wrong time, takes too many moves, or acts at
+6. A valid answer is marked correct, even if it differs from the key or takes more turns.
+7. An answer is never marked correct if it measures the wrong time, takes too many moves, or acts at
    any moment but the start or when a timer runs out.
-6. The replay shows the sand as it would really be: a turn swaps the bulbs, it falls at a steady
-   rate, and none is lost.
-7. The replay never shows a timer being turned, or waited for, that the pupil didn't ask for.
-8. An answer that could be misread is refused, and is marked neither right nor wrong. This covers the
-   wording that README.md and these notes list as refused.
-9. A worksheet never sets the same duration twice.
-10. An answer is marked neither right nor wrong if it has "timer" or "timers" in a `start` step, or a
-    digit straight after a line's first `#`.
-11. An answer written in just the words that the sheet teaches is read, and so is every key.
-12. `score` finds each answer right, wrong or refused just as `mark` would find it alone, for the
-    puzzle with that number on the printed sheet. One that's read but has no steps shows `-`.
-    A class file that's refused has none of its answers marked.
-13. An answer gets 2 points exactly when it's correct and no correct answer has fewer turns.
-14. No step in a class file is dropped, or credited to another pupil or puzzle.
-15. The program picks the same puzzles with `--extra` as without it.
-16. `score` numbers the puzzles just as the sheet printed with the same options does.
-17. No option that I give is silently replaced by another.
-18. Swapping an answer's spaces for other spaces or unseen characters never changes its mark, or
+8. The replay shows the sand as it would really be: a turn swaps the bulbs, it falls at a steady
+   rate, and none is lost. It never shows a turn, or a wait, that the pupil didn't ask for.
+9. An answer that could be misread is refused, and is marked neither right nor wrong. This covers all
+   the wording that README.md and these notes list as refused, such as "timer" or "timers" in a
+   `start` step, or a digit straight after a line's first `#`.
+10. An answer written in just the words that the sheet teaches is read, and so is every key.
+11. Swapping an answer's spaces for other spaces or unseen characters never changes its mark, or
     whether it's refused.
-19. Every `Name:` and `Puzzle N:` is obeyed, or the class file is refused.
+12. `score` numbers the puzzles just as the sheet printed with the same options does, and finds each
+    answer right, wrong or refused just as `mark` would find it alone. One that's read but has no
+    steps shows `-`. A class file that's refused has none of its answers marked.
+13. An answer gets 2 points exactly when it's correct and no correct answer has fewer turns.
+14. Every `Name:` and `Puzzle N:` is obeyed, or the class file is refused. No step is dropped, or
+    credited to another pupil or puzzle than its headings give.
+15. No option that's given is silently replaced by another.
 
 ## Other rules
-- A turn is one timer turned over, and a move is all the turns at one moment. Waiting is free.
-- The timing may start later than the first turn, so 4:00 and 7:00 can measure 3:00.
-- Every timer begins with all its sand in the bottom bulb, so setting it going costs a turn.
+- Every timer begins with all its sand in the bottom bulb, so setting it going costs a turn. Waiting
+  is free.
 - Turning takes no time, and a timer can't be paused on its side.
 - No timer or duration is longer than 999999:59, so that sums can't overflow.
 - Waiting for a timer that's already empty takes no time. A plain `wait` with nothing running is wrong.
 - Every turn that's written counts, even one that's undone at once or comes after the last wait.
-- Besides the wording that README.md lists, rule 8 covers `wait for 4`, `wait until 7:00`, a second
+- Besides the wording that README.md lists, rule 9 covers `wait for 4`, `wait until 7:00`, a second
   `start` and any step after `stop`.
 - A line, and so a comment, ends at any of Unicode's line endings, such as a carriage return alone.
 - A comma, a full stop or a new line doesn't end a step or part "a" from "timer", so
   `turn A, timer B` is refused. Only the next turn, flip, wait, start or stop ends a step.
-- If an answer has any of the first four wordings that README.md lists as refused, the message is
-  about the first of them, even if there's some other mistake on an earlier line. A `start` step
-  counts from its beginning, so `start a timer` gets the message about `start`.
+- Four wordings are reported ahead of any other mistake in an answer, even one on an earlier line:
+  "until", "run", "runs" or "out" outside a wait, "a timer", a `start` step with "timer" or "timers",
+  and a digit straight after a line's first `#`. The message is about whichever comes first in the
+  answer. A `start` step counts from its beginning, so `start a timer` gets the message about `start`.
 - The grades are Warm-up (1 or 2 turns), Steady (3 or 4), Tricky (5 or 6) and Fiendish (7 or more).
+  A sheet's puzzles are in order of turns, and then of duration.
 - A worksheet spreads its puzzles evenly over the numbers of turns, and always has one of the
   hardest. It prefers those whose key turns a running timer, and then the quickest. A timer's own
   length is only set when nothing else is left.
 - If there are fewer puzzles than were asked for, the sheet has them all, a note on standard error
   says so, and the exit code is 0. `score` gives the same note, and scores out of that shorter sheet.
   The note counts only the puzzles that the program picks, and not the one from `--extra`.
-- If the program has already picked the `--extra` time, the sheet has it once, and so no more puzzles
-  than without `--extra`. A note on standard error says so, and the exit code is as usual.
-- An `--extra` time that can't be measured within the move limit is refused, with exit code 2 and
-  nothing on standard output.
-- The extra puzzle has the key that it would have if it had been picked, and its usual place in the
-  order, by turns and then by duration.
-- The search for the extra puzzle ends as soon as it's found. Beyond `--max-turns`, it gives up at the
-  same size as `explore`, counting what it has searched up to there. So exit code 4 leaves it open
-  whether the time can be measured.
+- The search for the extra puzzle ends as soon as it's found. What was searched to pick the other
+  puzzles counts towards the size at which it gives up.
 - The characters that count as a space are Unicode's spaces, its control characters and those that
   it calls default ignorable, and also U+2800 (blank braille), U+FFF9 to U+FFFB and U+13430 to U+1343F.
   That goes for headings too, so a tab may part "Puzzle" from its number.

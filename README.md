@@ -43,11 +43,13 @@ The same options always give the same sheet.
     sandtimer worksheet 4 7 --moves 4 --puzzles 2 --max-turns 3 --extra 9
 
 `--puzzles` and `--max-turns` govern only the puzzles that the program picks, so yours may be harder.
-- If the program has picked that time already, the sheet has it once, and a note says so.
+It has the key that it would have if it had been picked.
+- If the program has picked that time already, the sheet has it once, and a note on standard error
+  says so.
 - If the time can't be measured within the move limit, it's refused, and no sheet is printed.
 - If the search beyond `--max-turns` grows large, it gives up as `explore` does, and no sheet is
-  printed. To search further, `--max-turns` has to exceed the turns in the message. That may change
-  the other puzzles.
+  printed. That leaves it open whether the time can be measured. To search further, `--max-turns` has
+  to exceed the turns in the message, which may change the other puzzles.
 
 ## Mark an answer
 
@@ -162,6 +164,10 @@ The whole file is refused if it has no pupils, or else, with the line of the fir
 
 Only an answer's first step number is checked. So if its steps begin with `1.`, a later answer that's
 headed just `2.` is still joined to it, with no warning.
+
+A line that doesn't begin with "name" or "puzzle" is no heading. That goes for `Pupil: Ben`, and for
+`Na me: Ben` with an unseen character in the gap. Below an answer, such a line is read as part of that
+answer, which shows as `?`, and the later answers go to the pupil above.
 
 A class file should be UTF-8, or its names may be garbled. Names that only look alike are different,
 such as "Zoë" with its accent stored in two ways, or a name with and without an unseen character.
