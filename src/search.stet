@@ -7,7 +7,7 @@ import ./plans { Step, end_of, moves_in, solves, turns_in }
 import ./rules { measures, turns_written }
 import ./sand { Lengths, max_timers }
 import ./times { Seconds, Time }
-import ./visits { Visits, is_reached, plan_of, stays_tried }
+import ./visits { Visits, is_reached, stays_tried }
 
 pub type Search {
   pub readonly visits: Visits,
