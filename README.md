@@ -200,7 +200,9 @@ giving each result its exit code are only tested.
 - Swapping an answer's spaces for other spaces or unseen characters changes neither its steps nor
   whether it's refused.
 - A step only turns a timer more than once if its letter was written that often.
-- The first four kinds of unclear wording above are always refused.
+- Four kinds of unclear wording are always refused: "until", "run", "runs" or "out" outside a wait,
+  "a timer" without "the" or "timer" just before it, "timer" or "timers" in a `start` step, and a
+  digit straight after a line's first `#`.
 - After each step, the replay has the sand, clock, timing, turns and moves that the rules give, up
   to the first step that they don't allow. No sand is lost, a timer turns only when a step says so,
   and time passes only up to a moment when a timer runs out.

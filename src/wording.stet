@@ -156,7 +156,8 @@ pub spec fn names_real_timers(action: Action, timer_count: Int) -> Bool {
   }
 }
 
-// Says whether the words have none of the first four wordings that README.md lists as refused.
+// Says whether the words have none of these: "until", "run", "runs" or "out" outside a wait, an
+// "a timer" that could be any timer, "timer" or "timers" in a start step, and a "#" before a digit.
 pub spec fn is_clear(words: [List<u8>]) -> Bool {
   every at, word in words {
     (not is_about_running_out(word) or ends_in_a_wait(words[..at]))
