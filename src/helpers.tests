@@ -1,52 +1,31 @@
+// What the tests of several modules share.
 import ./sand { Lengths }
+import ./search { Search }
 import ./times { Time }
+import ./worksheets { Solved }
+
+// Generated puzzles are kept small, so that the model can try every answer to them.
+pub type Length = Int where 1 <= it <= 20
+pub type Timers = List<Length> where 1 <= it.size <= 3
+pub type SmallLimit = Int where 1 <= it <= 3
+pub type Target = Int where 1 <= it <= 45
 
 pub fn in_seconds(lengths: [Int]) -> Lengths { lengths.map(seconds => Time { seconds }) }
 
-// Tries every answer, one grain at a time, and returns the fewest turns for each duration. This is
-// written from the rules alone, and shares no code with the search.
-pub fn fewest_turns_by_model(lengths: [Int], move_limit: Int) -> Map<Int, Int> {
-  var fewest = Map<Int, Int>()
-  try_every_answer(lengths, lengths.map(_ => 0), [0], move_limit, 0, edit fewest)
-  fewest
+// Runs a search to its end, or to the first of these limits that it reaches.
+pub fn searched(
+  lengths: [Int],
+  move_limit: Int,
+  max_turns: Int? = none,
+  max_visits: Int? = none,
+) -> Search {
+  var search = Search.new(in_seconds(lengths), move_limit)
+  search.run(max_turns, max_visits)
+  search
 }
 
-// `moments` has the start, and each time so far that a timer ran out.
-fn try_every_answer(
-  lengths: [Int],
-  tops: [Int],
-  moments: [Int],
-  moves_left: Int,
-  turns: Int,
-  edit fewest: Map<Int, Int>,
-) {
-  now = moments[moments.size - 1]
-  for earlier in moments[..moments.size - 1] {
-    edit best = fewest.get_or_insert(now - earlier, turns)
-    best = min(best, turns)
-  }
-
-  for choice in 0..(if moves_left > 0 { 1 << lengths.size } else { 1 }) {
-    var next = copy tops, turned = 0
-    for timer, length in lengths {
-      if ((choice >> timer) & 1) == 1 {
-        next[timer] = length - next[timer]
-        turned += 1
-      }
-    }
-
-    if next.sum() == 0 { continue }
-
-    var clock = now, ran_out = false
-    while not ran_out {
-      ran_out = next.has(1)
-      for edit top in next { top = max(top - 1, 0) }
-      clock += 1
-    }
-
-    left = moves_left - min(turned, 1)
-    try_every_answer(lengths, next, moments + [clock], left, turns + turned, edit fewest)
-  }
+pub fn sheet_for(lengths: [Int], move_limit: Int, count: Size) -> List<Solved> {
+  worksheets.choose(searched(lengths, move_limit), count)
 }
 
 // The first and last of each run of characters that count as a space, from Unicode's charts.

@@ -1,6 +1,7 @@
 // These tests run the real main on a simulated machine.
 import server/scenarios { CommandResult, run_command, write_file }
-import ./helpers { fewest_turns_by_model }
+import ./helpers { SmallLimit }
+import ./model { fewest_turns_by_model }
 
 const classic = "turn A B, wait, turn A, wait, turn B, wait, turn B, wait"
 const mark_nine = "mark 4 7 --moves 4 --target 9"
@@ -1276,14 +1277,13 @@ fn read_keys(page: Str) -> List<PrintedKey> {
   keys
 }
 
-type Length = Int where 1 <= it <= 9
-type Timers = List<Length> where 1 <= it.size <= 3
-type SmallLimit = Int where 1 <= it <= 3
+type ShortLength = Int where 1 <= it <= 9
+type ShortTimers = List<ShortLength> where 1 <= it.size <= 3
 type SmallCount = Int where 1 <= it <= 6
 type Minutes = Int where 1 <= it <= 15
 
 test "--extra changes no other puzzle, and score numbers them all as the sheet does" (
-  timers: Timers,
+  timers: ShortTimers,
   move_limit: SmallLimit,
   count: SmallCount,
   max_turns: SmallCount,

@@ -1,20 +1,14 @@
 // The proofs stop short of the printed pages, so these tests read each page back, as a teacher
 // would, and compare it with a model.
 import ./classes
-import ./helpers { fewest_turns_by_model, in_seconds, space_ranges }
+import ./helpers { SmallLimit, in_seconds, searched, sheet_for, space_ranges }
+import ./model { fewest_turns_by_model }
 
 // Some of these are over a minute, so that both halves of a time are read.
-type Length = Int where 1 <= it <= 70
-type Timers = List<Length> where 1 <= it.size <= 3
-type SmallLimit = Int where 1 <= it <= 3
+type LongLength = Int where 1 <= it <= 70
+type LongTimers = List<LongLength> where 1 <= it.size <= 3
 type TurnLimit = Int where 1 <= it <= 10
 type PuzzleCount = Int where 1 <= it <= 30
-
-fn searched(lengths: [Int], move_limit: Int, max_turns: Int?) -> Search {
-  var search = Search.new(in_seconds(lengths), move_limit)
-  search.run(max_turns, max_visits: none)
-  search
-}
 
 fn read_time(text: Str) -> Int {
   (minutes, some(seconds)) = text.cut(':') else panic("a time has a colon")
@@ -41,7 +35,7 @@ fn read_list(page: Str) -> List<(Int, Int)> {
 }
 
 test "the printed list is the model's, or says where it stops short" (
-  timers: Timers,
+  timers: LongTimers,
   move_limit: SmallLimit,
   max_turns: TurnLimit?,
 ) {
@@ -82,7 +76,7 @@ fn read_questions(page: Str) -> List<Question> {
 }
 
 test "a printed sheet has different puzzles, fairly graded, and its printed keys solve them" (
-  timers: Timers,
+  timers: LongTimers,
   move_limit: SmallLimit,
   max_turns: TurnLimit,
   count: PuzzleCount,
@@ -121,9 +115,9 @@ test grade {
 
 // The scenes themselves are proved. This checks that each lands in its own row and columns.
 test "a printed replay shows each step beside the scene that follows it" (
-  first: Length,
-  second: Length,
-  third: Length,
+  first: LongLength,
+  second: LongLength,
+  third: LongLength,
   steps: List<Action>,
 ) {
   target = times.Time { seconds: 60 }
@@ -157,7 +151,7 @@ test "a printed replay shows each step beside the scene that follows it" (
 }
 
 test "a name is printed the same way everywhere, whatever space or unseen character is in it" {
-  sheet = worksheets.choose(searched([240], 1, none), 1)
+  sheet = sheet_for([240], 1, 1)
   for (first, last) in space_ranges {
     for code in first..=last {
       c = Char.of(code) else panic("no range has a surrogate")

@@ -1,11 +1,5 @@
-import ./helpers { fewest_turns_by_model, in_seconds }
-import ./search { Search }
-
-fn sheet_for(lengths: [Int], move_limit: Int, count: Size) -> List<Solved> {
-  var search = Search.new(in_seconds(lengths), move_limit)
-  search.run(max_turns: none, max_visits: none)
-  worksheets.choose(search, count)
-}
+import ./helpers { Length, SmallLimit, sheet_for }
+import ./model { fewest_turns_by_model }
 
 // The sheet asks for 3:00 in 2 turns, 1:00 in 3 and 9:00 in 5.
 fn card_for(text: Str) -> Card {
@@ -41,9 +35,6 @@ test "an answer that's refused has its line in the class file, and the rest are 
   expect scored.scores[1] is :not_marked(Unreadable { line_number: 5, .. })
   expect scored.total() == 2 and scored.has_unmarked()
 }
-
-type Length = Int where 1 <= it <= 20
-type SmallLimit = Int where 1 <= it <= 3
 
 // A turn before the "stop" adds to the turns, and may also add a move too many.
 test "each key gets 2 points, and never does with a turn added" (

@@ -1,38 +1,34 @@
-import ./helpers { fewest_turns_by_model, in_seconds }
+import ./helpers { Length, Target, in_seconds, searched }
+import ./model { fewest_turns_by_model }
 
-fn finished(lengths: [Int], move_limit: MoveLimit) -> Search {
-  var search = Search.new(in_seconds(lengths), move_limit)
-  search.run(max_turns: none, max_visits: none)
-  search
+fn as_ints(fewest: Map<Seconds, Int>) -> Map<Int, Int> {
+  Map.of_pairs(fewest.map((seconds, turns) => (Int(seconds), turns)))
 }
 
 test "nine from four and seven takes five turns, and four moves" {
-  expect finished([4, 7], 4).fewest_turns().get(9) == 5
-  expect finished([4, 7], 3).fewest_turns().get(9) is none
+  expect searched([4, 7], 4).fewest_turns().get(9) == 5
+  expect searched([4, 7], 3).fewest_turns().get(9) is none
 }
 
 test "one timer measures only its multiples" {
-  expect finished([5], 3).fewest_turns() == Map.of_pairs([(Seconds(5), 1), (10, 2), (15, 3)])
+  expect searched([5], 3).fewest_turns() == Map.of_pairs([(Seconds(5), 1), (10, 2), (15, 3)])
 }
 
 test "agrees with trying every answer, for small timers" {
   lengths =
     each<List<Int>>([3], [4, 4], [4, 7], [2, 9], [3, 3, 5], [2, 4, 6], [11, 4, 7], [5, 13, 16])
   move_limit = each(1..=4)
-  expect as_ints(finished(lengths, move_limit).fewest_turns())
+  expect as_ints(searched(lengths, move_limit).fewest_turns())
     == fewest_turns_by_model(lengths, move_limit)
 }
 
-type Length = Int where 1 <= it <= 20
-
 test "agrees with trying every answer, for any three timers" (a: Length, b: Length, c: Length) {
-  expect as_ints(finished([a, b, c], 3).fewest_turns()) == fewest_turns_by_model([a, b, c], 3)
+  expect as_ints(searched([a, b, c], 3).fewest_turns()) == fewest_turns_by_model([a, b, c], 3)
 }
 
 test "a search that stops early has all the durations up to its turns" {
-  var search = Search.new(in_seconds([4, 7, 12]), 3)
   turns = each(0..10)
-  search.run(max_turns: turns, max_visits: none)
+  search = searched([4, 7, 12], 3, max_turns: turns)
 
   var expected = fewest_turns_by_model([4, 7, 12], 3)
   expected.retain((_, fewest) => fewest <= turns)
@@ -40,8 +36,7 @@ test "a search that stops early has all the durations up to its turns" {
 }
 
 test "a search that grows too large stops after a whole number of turns" {
-  var search = Search.new(in_seconds([187, 313, 689]), 1000)
-  search.run(max_turns: none, max_visits: 100)
+  search = searched([187, 313, 689], 1000, max_visits: 100)
   expect not search.is_finished() and search.turns_tried == 4
 
   var expected = fewest_turns_by_model([187, 313, 689], 4)
@@ -49,7 +44,6 @@ test "a search that grows too large stops after a whole number of turns" {
   expect as_ints(search.fewest_turns()) == expected
 }
 
-type Target = Int where 1 <= it <= 45
 type TurnsBefore = Int where 0 <= it <= 6
 
 test "looking for a duration goes just as far as its fewest turns, or else to the end" (
@@ -58,8 +52,7 @@ test "looking for a duration goes just as far as its fewest turns, or else to th
   turns_before: TurnsBefore,
 ) {
   timers = lengths.map(length => Int(length))
-  var search = Search.new(in_seconds(timers), 3)
-  search.run(max_turns: turns_before, max_visits: none)
+  var search = searched(timers, 3, max_turns: turns_before)
   tried_before = search.turns_tried
   search.look_for(Time { seconds }, max_visits: 1_000_000)
 
@@ -77,8 +70,4 @@ test "looking for a duration gives up once the search is too large" {
   search.look_for(Time { seconds: 5 * 689 }, max_visits: 100)
   expect not search.is_finished() and search.turns_tried == 4
   expect search.fewest_turns().get(5 * 689) is none
-}
-
-fn as_ints(fewest: Map<Seconds, Int>) -> Map<Int, Int> {
-  Map.of_pairs(fewest.map((seconds, turns) => (Int(seconds), turns)))
 }

@@ -1,37 +1,29 @@
 import sim
 import tasks
-import ./helpers { fewest_turns_by_model, in_seconds }
+import ./helpers { Length, SmallLimit, Target, Timers, in_seconds, sheet_for }
+import ./model { fewest_turns_by_model }
 import ./plans { Step }
-
-fn sheet(lengths: [Int], move_limit: Int, count: Size) -> List<Solved> {
-  var search = Search.new(in_seconds(lengths), move_limit)
-  search.run(max_turns: none, max_visits: none)
-  choose(search, count)
-}
 
 fn turns_of(puzzles: [Solved]) -> List<Int> { puzzles.map(solved => solved.turns) }
 
 test "puzzles are spread from the easiest to the hardest" {
-  expect turns_of(sheet([4, 7], 4, 1)) == [5]
-  expect turns_of(sheet([4, 7], 4, 2)) == [3, 5]
-  expect turns_of(sheet([4, 7], 4, 4)) == [2, 3, 4, 5]
-  expect turns_of(sheet([4, 7], 4, 6)) == [2, 3, 3, 4, 5, 5]
+  expect turns_of(sheet_for([4, 7], 4, 1)) == [5]
+  expect turns_of(sheet_for([4, 7], 4, 2)) == [3, 5]
+  expect turns_of(sheet_for([4, 7], 4, 4)) == [2, 3, 4, 5]
+  expect turns_of(sheet_for([4, 7], 4, 6)) == [2, 3, 3, 4, 5, 5]
 }
 
 test "a timer's own length is only set when nothing else is left" {
-  expect turns_of(sheet([5], 3, 2)) == [2, 3]
-  expect turns_of(sheet([5], 3, 10)) == [1, 2, 3]
+  expect turns_of(sheet_for([5], 3, 2)) == [2, 3]
+  expect turns_of(sheet_for([5], 3, 10)) == [1, 2, 3]
 }
 
 test "the hardest puzzle for four and seven is the classic, with its classic key" {
-  [solved] = sheet([4, 7], 4, 1)[..] else panic("one puzzle was asked for")
+  [solved] = sheet_for([4, 7], 4, 1)[..] else panic("one puzzle was asked for")
   expect solved.puzzle.target.seconds == 9
   expect solved.key
     == "start, turn A B, wait for A, turn A, wait for B, turn B, wait for A, turn B, wait for B, stop"
 }
-
-type Length = Int where 1 <= it <= 20
-type SmallLimit = Int where 1 <= it <= 3
 
 // Each key is also marked as it's made, so this panics if one is wrong.
 test "a sheet of every puzzle has the model's durations and turns" (
@@ -46,13 +38,10 @@ test "a sheet of every puzzle has the model's durations and turns" (
   }
 
   expected = fewest_turns_by_model(lengths, move_limit).map((seconds, turns) => (turns, seconds))
-  puzzles = sheet(lengths, move_limit, 1000)
+  puzzles = sheet_for(lengths, move_limit, 1000)
   expect puzzles.map(solved => (solved.turns, Int(solved.puzzle.target.seconds)))
     == expected.sorted()
 }
-
-type Timers = List<Length> where 1 <= it.size <= 3
-type Target = Int where 1 <= it <= 45
 
 test "a puzzle that's solved alone is the one on a sheet of every puzzle, key and all" (
   timers: Timers,
@@ -64,7 +53,7 @@ test "a puzzle that's solved alone is the one on a sheet of every puzzle, key an
   var search = Search.new(in_seconds(lengths), move_limit)
   search.look_for(target, max_visits: 1_000_000)
 
-  all = sheet(lengths, move_limit, 1000)
+  all = sheet_for(lengths, move_limit, 1000)
   expect solve(search, target) == all.first_where(solved => solved.puzzle.target == target)
 }
 
