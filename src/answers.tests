@@ -1,4 +1,4 @@
-import ./helpers { space_ranges }
+import ./helpers { LineEnd, space_ranges }
 
 fn tidied(text: Str, timer_count: Int = 2) -> Text {
   parse(text, timer_count).map(action => action.written()).join(", ")
@@ -294,18 +294,6 @@ fn well_formed(steps: [Action], timer_count: TimerCount) -> List<Action> {
   }
 
   answer
-}
-
-// These are all the line endings that Unicode has.
-table LineEnd         | text: Str {
-  lf                  | "\n"
-  cr_lf               | "\r\n"
-  cr                  | "\r"
-  vertical_tab        | "\u{b}"
-  form_feed           | "\u{c}"
-  next_line           | "\u{85}"
-  line_separator      | "\u{2028}"
-  paragraph_separator | "\u{2029}"
 }
 
 test "any mix of line endings gives the same steps and line numbers" (ends: List<LineEnd>) {

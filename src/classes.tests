@@ -1,5 +1,5 @@
 import ./answers
-import ./helpers { Space, respaced }
+import ./helpers { LineEnd, Space, respaced }
 
 // Returns each answer as (name, puzzle, line number, text).
 fn answers_in(text: Str) -> List<(Text, Int, Int, Text)> {
@@ -97,7 +97,7 @@ test "swapping spaces for other spaces or unseen characters changes nothing" (
 }
 
 test "lines end as they do in an answer" {
-  end = each("\n", "\r\n", "\r", "\u{b}", "\u{c}", "\u{85}", "\u{2028}", "\u{2029}")
+  end = each(LineEnd.all).text
   expect answers_in("# club{end}Name: Ada{end}{end}Puzzle 1:# hm{end}wait{end}Puzzle 2:stop{end}")
     == [("Ada", 1, 4, "# hm\nwait"), ("Ada", 2, 6, "stop")]
 }

@@ -10,6 +10,9 @@ pub type Timers = List<Length> where 1 <= it.size <= 3
 pub type SmallLimit = Int where 1 <= it <= 3
 pub type Target = Int where 1 <= it <= 45
 
+// The best-known answer, which measures 9 with timers of 4 and 7.
+pub const classic = "turn A B, wait, turn A, wait, turn B, wait, turn B, wait"
+
 pub fn in_seconds(lengths: [Int]) -> Lengths { lengths.map(seconds => Time { seconds }) }
 
 // Runs a search to its end, or to the first of these limits that it reaches.
@@ -26,6 +29,18 @@ pub fn searched(
 
 pub fn sheet_for(lengths: [Int], move_limit: Int, count: Size) -> List<Solved> {
   worksheets.choose(searched(lengths, move_limit), count)
+}
+
+// These are all the line endings that Unicode has.
+pub table LineEnd     | text: Str {
+  lf                  | "\n"
+  cr_lf               | "\r\n"
+  cr                  | "\r"
+  vertical_tab        | "\u{b}"
+  form_feed           | "\u{c}"
+  next_line           | "\u{85}"
+  line_separator      | "\u{2028}"
+  paragraph_separator | "\u{2029}"
 }
 
 // The first and last of each run of characters that count as a space, from Unicode's charts.

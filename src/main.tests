@@ -1,9 +1,8 @@
 // These tests run the real main on a simulated machine.
 import server/scenarios { CommandResult, run_command, write_file }
-import ./helpers { SmallLimit }
+import ./helpers { SmallLimit, classic }
 import ./model { fewest_turns_by_model }
 
-const classic = "turn A B, wait, turn A, wait, turn B, wait, turn B, wait"
 const mark_nine = "mark 4 7 --moves 4 --target 9"
 
 fn with_tool(scene: fn()) {

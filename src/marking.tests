@@ -1,5 +1,5 @@
 import random
-import ./helpers { in_seconds }
+import ./helpers { classic, in_seconds }
 
 fn nine_minutes(move_limit: MoveLimit) -> Puzzle {
   Puzzle { lengths: in_seconds([240, 420]), move_limit, target: Time { seconds: 540 } }
@@ -8,8 +8,6 @@ fn nine_minutes(move_limit: MoveLimit) -> Puzzle {
 fn verdict_on(answer: Str, move_limit: MoveLimit = 4) -> Verdict {
   mark(nine_minutes(move_limit), answers.parse(answer, 2)).verdict
 }
-
-const classic = "turn A B, wait, turn A, wait, turn B, wait, turn B, wait"
 
 test "accepts different answers to one puzzle" {
   expect verdict_on(classic) == :correct
