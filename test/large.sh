@@ -1,14 +1,13 @@
 #!/bin/sh
 # Runs the built program, $PROGRAM, on the largest inputs. It runs in an empty folder.
 set -e
+. "$(dirname "$0")/expect.sh"
 
 "$PROGRAM" explore 3:07 5:13 11:29 --moves 8 > out
 grep -qF 'In all, 1,170 durations' out
 
 # No machine could finish this search, so it has to stop and say so.
-code=0
-"$PROGRAM" explore 3:07 5:13 11:29 --moves 9223372036854775807 > out 2> err || code=$?
-test "$code" = 4
+expect_exit 4 "$PROGRAM" explore 3:07 5:13 11:29 --moves 9223372036854775807
 grep -qF 'there may be more' out
 grep -qF -- --max-turns err
 
@@ -17,11 +16,9 @@ grep -qF -- --max-turns err
 test "$(grep -c 'It can be done' out)" = 10
 
 # The search for an extra puzzle stops where explore's does, and then nothing is printed.
+echo 'Name: Ada' > class
 for command in worksheet score; do
-  code=0
-  echo 'Name: Ada' | "$PROGRAM" $command 3:07 5:13 11:29 --moves 1000 --extra 999999:59 \
-    > out 2> err || code=$?
-  test "$code" = 4
+  expect_exit 4 "$PROGRAM" $command 3:07 5:13 11:29 --moves 1000 --extra 999999:59 < class
   test ! -s out
   grep -qF 'the search grew large' err
 done
@@ -31,9 +28,7 @@ done
 grep -qF '11. Measure 195:13. It can be done in 17 turns.' out
 
 # With one timer, the search is millions of turns deep before it's large.
-code=0
-"$PROGRAM" worksheet 0:02 --moves 9223372036854775807 --extra 0:01 > out 2> err || code=$?
-test "$code" = 4
+expect_exit 4 "$PROGRAM" worksheet 0:02 --moves 9223372036854775807 --extra 0:01
 "$PROGRAM" worksheet 0:01 --moves 100000 --extra 1666:40 --key > out 2> err
 grep -qF 'Measure 1666:40. It can be done in 100,000 turns.' out
 
@@ -62,9 +57,7 @@ test "$(grep -c 'Not correct' out)" = 100000
 
 # A first step number is found below 100,000 other lines.
 { printf 'Name: Ada\nPuzzle 1:\n'; cat answer; echo '2. wait'; } > class
-code=0
-"$PROGRAM" score 4 7 --moves 4 < class > out 2> err || code=$?
-test "$code" = 2
+expect_exit 2 "$PROGRAM" score 4 7 --moves 4 < class
 grep -qF 'line 100003 of the class file' err
 
 # One line has 500,000 unseen characters, and as many beginnings of a heading.
