@@ -2,6 +2,7 @@
 import server/scenarios { CommandResult, run_command, write_file }
 import ./helpers { SmallLimit, classic }
 import ./model { fewest_turns_by_model }
+import ./printed { Question, handed_in, read_questions, read_rows }
 
 const mark_nine = "mark 4 7 --moves 4 --target 9"
 
@@ -164,19 +165,14 @@ test "each printed key is marked correct, in the printed turns" with scenarios {
   worksheet = "worksheet {setup} --max-turns 10"
   with_tool(() => {
     sheet = run_command(worksheet).stdout
-    var count = 0
-    for paragraph in run_command("{worksheet} --key").stdout.split_text("\n\n") {
-      (question, some(key)) = paragraph.cut('\n') else continue
-      [_, "Measure", target, .., turns, _] = question.words().list()[..] else continue
-      expect sheet.contains(question)
+    keys = read_questions(run_command("{worksheet} --key").stdout)
+    expect keys.size == 10
+    for key in keys {
+      expect sheet.contains(key.line)
 
-      time = target.trim_suffix(".")
-      (exit_code, verdict) = last_line(run_command("mark {setup} -t {time}", input: key))
-      expect exit_code == 0 and verdict.starts_with("Correct: {time} in {turns} turn")
-      count += 1
+      (exit_code, verdict) = last_line(run_command("mark {setup} -t {key.time}", input: key.steps))
+      expect exit_code == 0 and verdict.starts_with("Correct: {key.time} in {key.turns} turn")
     }
-
-    expect count == 10
   })
 }
 
@@ -734,19 +730,12 @@ test "characters that can't be seen don't spoil a class's answers" with scenario
 test "the printed key gets full points, with the same options" with scenarios {
   options = each("4 7 -m 4", "2:30 -m 12", "3 3 -m 10 -n 4", "0:45 2:20 5 -m 5 -n 12 --max-turns 4")
   with_tool(() => {
-    var input = "Name: Key\n", targets = List<Text>()
-    for paragraph in run_command("worksheet {options} --key").stdout.split_text("\n\n") {
-      (question, some(key)) = paragraph.cut('\n') else continue
-      [number, "Measure", target, ..] = question.words().list()[..] else continue
-      input.add("Puzzle {number.trim_suffix(".")}: {key}\n")
-      targets.push(target.trim_suffix("."))
-    }
-
-    result = run_command("score {options}", input: input)
-    rows = result.stdout.lines().map(line => line.words().list().join(" "))
-    expect result.exit_code == 0 and targets.size >= 4
-    expect rows[3] == "Measure {targets.join(" ")} Out of {2 * targets.size}"
-    expect rows[4] == "Key {"2 ".repeat(targets.size)}{2 * targets.size}"
+    keys = read_questions(run_command("worksheet {options} --key").stdout)
+    result = run_command("score {options}", input: handed_in(keys))
+    rows = read_rows(result.stdout)
+    expect result.exit_code == 0 and keys.size >= 4
+    expect rows[3] == "Measure {keys.map(key => copy key.time).join(" ")} Out of {2 * keys.size}"
+    expect rows[4] == "Key {"2 ".repeat(keys.size)}{2 * keys.size}"
   })
 }
 
@@ -951,8 +940,7 @@ test "each pupil's row and page have what mark makes of each answer alone" (scri
       cells = scores.map(score => copy score.0)
       doubt = if cells.has("?") { "?" } else { "" }
       total = "{cells.filter_map(cell => cell.to_int()).sum()}{doubt}"
-      expect table_run.stdout.lines()[4 + index].words().list().join(" ")
-        == "P{index} {cells.join(" ")} {total}"
+      expect read_rows(table_run.stdout)[4 + index] == "P{index} {cells.join(" ")} {total}"
 
       parts = List.filled_by(3, at => "Puzzle {at + 1}: {scores[at].1}\n").join("")
       expect run_command("{score_three} --pupil P{index}", input: input) == CommandResult {
@@ -1257,23 +1245,9 @@ test "the note about a short sheet doesn't count the extra puzzle" with scenario
   })
 }
 
-data PrintedKey { turns: Int, minutes: Int, steps: Text }
-
-// Reads back the key to a sheet whose times are whole minutes, and checks its numbering.
-fn read_keys(page: Str) -> List<PrintedKey> {
-  var keys = List<PrintedKey>()
-  for paragraph in page.split_text("\n\n") {
-    (question, some(steps)) = paragraph.cut('\n') else continue
-    [number, "Measure", time, .., turns, _] = question.words().list()[..] else continue
-    expect number == "{keys.size + 1}."
-    keys.push(PrintedKey {
-      turns: turns.to_int() else panic("turns are a number"),
-      minutes: time.trim_suffix(":00.").to_int() else panic("the time is whole minutes"),
-      steps: steps.trim(),
-    })
-  }
-
-  keys
+// Reads back a key without its numbered lines, so that a puzzle is the same on any sheet.
+fn unnumbered_keys(page: Str) -> List<Question> {
+  read_questions(page).map(key => Question { ..key, line: "" })
 }
 
 type ShortLength = Int where 1 <= it <= 9
@@ -1298,18 +1272,16 @@ test "--extra changes no other puzzle, and score numbers them all as the sheet d
       return
     }
 
-    every_key = read_keys(run_command("worksheet {setup} -n 999 --max-turns 9 --key").stdout)
-    picked = read_keys(run_command("worksheet {plain} --key").stdout)
-    keys = read_keys(result.stdout)
+    every_key = unnumbered_keys(run_command("worksheet {setup} -n 999 --max-turns 9 --key").stdout)
+    picked = unnumbered_keys(run_command("worksheet {plain} --key").stdout)
+    keys = unnumbered_keys(result.stdout)
     expect result.exit_code == 0
-    expect keys == every_key.filter(key => picked.has(key) or key.minutes == extra)
-    expect keys.any(key => key.minutes == extra and key.turns == fewest[extra])
+    expect (every_key + picked).all(key => key.time.ends_with(":00"))
+    expect keys == every_key.filter(key => picked.has(key) or key.seconds == 60 * extra)
+    expect keys.any(key => key.seconds == 60 * extra and key.turns == fewest[extra])
 
-    var input = "Name: Key\n"
-    for index, key in keys { input.add("Puzzle {index + 1}: {key.steps}\n") }
-    scores = run_command("score {plain} --extra {extra}", input: input)
+    scores = run_command("score {plain} --extra {extra}", input: handed_in(keys))
     expect (scores.exit_code, scores.stderr) == (0, result.stderr)
-    expect scores.stdout.lines()[4].words().list().join(" ")
-      == "Key {"2 ".repeat(keys.size)}{2 * keys.size}"
+    expect read_rows(scores.stdout)[4] == "Key {"2 ".repeat(keys.size)}{2 * keys.size}"
   })
 }

@@ -3,20 +3,13 @@
 import ./classes
 import ./helpers { SmallLimit, in_seconds, searched, sheet_for, space_ranges }
 import ./model { fewest_turns_by_model }
+import ./printed { Question, read_number, read_questions, read_time }
 
 // Some of these are over a minute, so that both halves of a time are read.
 type LongLength = Int where 1 <= it <= 70
 type LongTimers = List<LongLength> where 1 <= it.size <= 3
 type TurnLimit = Int where 1 <= it <= 10
 type PuzzleCount = Int where 1 <= it <= 30
-
-fn read_time(text: Str) -> Int {
-  (minutes, some(seconds)) = text.cut(':') else panic("a time has a colon")
-  expect seconds.size == 2 and read_number(seconds) < 60
-  read_number(minutes) * 60 + read_number(seconds)
-}
-
-fn read_number(text: Str) -> Int { text.to_int() else panic("a number was expected") }
 
 // Returns each duration on the list as (turns, seconds), in the order printed.
 fn read_list(page: Str) -> List<(Int, Int)> {
@@ -57,24 +50,6 @@ test "the printed list is the model's, or says where it stops short" (
   }
 }
 
-data Question { heading: Text, seconds: Int, turns: Int, below: Text }
-
-fn read_questions(page: Str) -> List<Question> {
-  var questions = List<Question>(), heading = ""
-  for paragraph in page.split_text("\n\n") {
-    (first, rest) = paragraph.cut('\n')
-    below = rest else ""
-    if below.starts_with("---") { heading = first }
-
-    [number, "Measure", time, "It", .., turns, _] = first.words().list()[..] else continue
-    expect number == "{questions.size + 1}."
-    seconds = read_time(time.trim_suffix("."))
-    questions.push(Question { heading, seconds, turns: read_number(turns), below })
-  }
-
-  questions
-}
-
 test "a printed sheet has different puzzles, fairly graded, and its printed keys solve them" (
   timers: LongTimers,
   move_limit: SmallLimit,
@@ -91,7 +66,7 @@ test "a printed sheet has different puzzles, fairly graded, and its printed keys
   expect sheet.size == min(count, available.size)
   expect sheet.last()?.turns == available.max()
   expect Set.of(sheet.map(question => question.seconds)).size == sheet.size
-  expect keys.map(key => Question { ..key, below: "" }) == sheet
+  expect keys.map(key => Question { ..key, steps: "" }) == sheet
 
   for key in keys {
     expect fewest.get(key.seconds) == key.turns
@@ -99,7 +74,7 @@ test "a printed sheet has different puzzles, fairly graded, and its printed keys
 
     target = times.Time { seconds: key.seconds }
     puzzle = Puzzle { lengths: in_seconds(lengths), move_limit, target }
-    replay = marking.mark(puzzle, answers.parse(key.below, lengths.size))
+    replay = marking.mark(puzzle, answers.parse(key.steps, lengths.size))
     expect replay.verdict is :correct and replay.end().turns == key.turns
   }
 }
