@@ -6,6 +6,23 @@ import ./printed { Question, handed_in, read_questions, read_rows }
 
 const mark_nine = "mark 4 7 --moves 4 --target 9"
 
+// This is written out, and not taken from pages.stet, so that a change there is noticed.
+const sheet_instructions = """
+  Measure each time exactly, in as few turns as you can.
+
+  - Every timer begins with its sand in the bottom bulb.
+  - You may turn timers only at the start, or just as one runs out.
+    You may turn a timer that is still running.
+  - Each timer that you turn over is one turn.
+    All the turns at one moment make one move. Waiting is free.
+  - You may start timing at once, or later, as a timer runs out.
+
+  Write your steps in order, with these words:
+    turn A       turn timer A over (you may name several timers)
+    wait for A   wait until timer A runs out
+    start, stop  start and stop timing
+  """
+
 fn with_tool(scene: fn()) {
   scenarios.run(main, autostart: false, files: [("ada.txt", classic)], scene)
 }
@@ -14,10 +31,15 @@ fn last_line(result: CommandResult) -> (Int, Text) {
   (result.exit_code, result.stdout.lines().last() else "")
 }
 
-// Expects no mark, and a message that gives the line and shows how to write the step.
-fn expect_refusal(result: CommandResult, line_number: Int, advice: Str = "wait for A") {
+table Input  | title: Str {
+  answer     | "the answer"
+  class_file | "the class file"
+}
+
+// Expects nothing to be marked, and a message that gives the line and says what to do about it.
+fn expect_refusal(result: CommandResult, input: Input, line_number: Int, advice: Str) {
   expect (result.exit_code, result.stdout) == (2, "")
-  expect result.stderr.starts_with("sandtimer: line {line_number} of the answer: ")
+  expect result.stderr.starts_with("sandtimer: line {line_number} of {input.title}: ")
   expect result.stderr.contains(advice)
 }
 
@@ -80,19 +102,7 @@ test "a worksheet gives the rules and the words to use" with scenarios {
 
         Timers: A = 4:00, B = 7:00. At most 1 move.
 
-        Measure each time exactly, in as few turns as you can.
-
-        - Every timer begins with its sand in the bottom bulb.
-        - You may turn timers only at the start, or just as one runs out.
-          You may turn a timer that is still running.
-        - Each timer that you turn over is one turn.
-          All the turns at one moment make one move. Waiting is free.
-        - You may start timing at once, or later, as a timer runs out.
-
-        Write your steps in order, with these words:
-          turn A       turn timer A over (you may name several timers)
-          wait for A   wait until timer A runs out
-          start, stop  start and stop timing
+        {sheet_instructions}
 
         Warm-up
         -------
@@ -257,7 +267,7 @@ test "each byte reaches the reader as it was given, from a file or standard inpu
       }
 
       actions = answers.parse(given.utf8_lossy(), 2) catch e {
-        expect_refusal(result, e.line_number, advice: "{system.unquoted_line(e.reason)}")
+        expect_refusal(result, :answer, e.line_number, advice: "{system.unquoted_line(e.reason)}")
         continue
       }
 
@@ -303,12 +313,13 @@ test "a timer running out isn't taken for a turn" with scenarios {
     A runs out. Turn B.
     B runs out.
     """
+  (arguments, input, line_number) = each(
+    (mark_nine, story, 2),
+    ("mark 4 7 --moves 2 --target 4", "turn A until B runs out, wait\n", 1),
+  )
   with_tool(() => {
-    expect_refusal(run_command(mark_nine, input: story), line_number: 2)
-    expect_refusal(
-      run_command("mark 4 7 --moves 2 --target 4", input: "turn A until B runs out, wait\n"),
-      line_number: 1,
-    )
+    result = run_command(arguments, input: input)
+    expect_refusal(result, :answer, line_number, advice: "wait for A")
   })
 }
 
@@ -319,7 +330,9 @@ test "the words \"a timer\" aren't taken for timer A" with scenarios {
     ("mark 7 4 --moves 1 --target 4", "# Ada\n1. Turn both\n2. WAIT UNTIL A TIMER RUNS OUT\n", 3),
     ("mark 4 7 --moves 1 --target 4", "start\nturn a timer over\nwait\n", 2),
   )
-  with_tool(() => expect_refusal(run_command(arguments, input: input), line_number))
+  with_tool(() => {
+    expect_refusal(run_command(arguments, input: input), :answer, line_number, advice: "wait for A")
+  })
 }
 
 test "\"both A and B\" isn't taken for four turns" with scenarios {
@@ -329,7 +342,10 @@ test "\"both A and B\" isn't taken for four turns" with scenarios {
     ("mark 4 7 -m 1 -t 7", "Turn A and B\nboth over, wait for B"),
     ("mark 4 7 9 -m 1 -t 7", "Start.\nTurn all the timers, A, B and C. Wait for B."),
   )
-  with_tool(() => expect_refusal(run_command(arguments, input: input), 2, advice: "turn A B"))
+  with_tool(() => {
+    result = run_command(arguments, input: input)
+    expect_refusal(result, :answer, line_number: 2, advice: "turn A B")
+  })
 }
 
 test "a wait for a timer that isn't named isn't taken for a plain wait" with scenarios {
@@ -341,7 +357,10 @@ test "a wait for a timer that isn't named isn't taken for a plain wait" with sce
     ("mark 4 7 -m 1 -t 7", "turn both\nwait for\n7."),
     ("mark 7 4 -m 1 -t 4", "turn both\nWait for the timer. A timer runs out."),
   )
-  with_tool(() => expect_refusal(run_command(arguments, input: input), line_number: 2))
+  with_tool(() => {
+    result = run_command(arguments, input: input)
+    expect_refusal(result, :answer, line_number: 2, advice: "wait for A")
+  })
 }
 
 test "a timer that's only mentioned isn't turned or waited for" with scenarios {
@@ -351,7 +370,10 @@ test "a timer that's only mentioned isn't turned or waited for" with scenarios {
     ("mark 4 7 -m 2 -t 11", "turn A\nwait, then B, wait"),
     ("mark 4 7 -m 2 -t 7", "turn both\nwait, run B"),
   )
-  with_tool(() => expect_refusal(run_command(arguments, input: input), line_number: 2))
+  with_tool(() => {
+    result = run_command(arguments, input: input)
+    expect_refusal(result, :answer, line_number: 2, advice: "wait for A")
+  })
 }
 
 test "\"start the timers\" isn't taken for starting the timing" with scenarios {
@@ -368,7 +390,9 @@ test "\"start the timers\" isn't taken for starting the timing" with scenarios {
     ),
   )
   advice = each("turn A", "start timing")
-  with_tool(() => expect_refusal(run_command(arguments, input: input), line_number, advice))
+  with_tool(() => {
+    expect_refusal(run_command(arguments, input: input), :answer, line_number, advice)
+  })
 }
 
 test "a \"#\" before a digit isn't taken for a comment" with scenarios {
@@ -379,7 +403,8 @@ test "a \"#\" before a digit isn't taken for a comment" with scenarios {
     (4, "#3 Ada\nturn A, wait\n", 1),
   )
   with_tool(() => {
-    expect_refusal(run_command("mark 4 7 --moves 4 --target {target}", input: input), line_number)
+    result = run_command("mark 4 7 --moves 4 --target {target}", input: input)
+    expect_refusal(result, :answer, line_number, advice: "wait for A")
   })
 }
 
@@ -632,22 +657,21 @@ test "score ends with its table if there's nothing to note" with scenarios {
 }
 
 test "score refuses a class file at its first mistake" with scenarios {
-  (input, line_number) = each(
-    ("Name: Ada\nPuzzle 1: turn A B, wait, start, wait\nName Ben\nPuzzle 2: turn A, wait\n", 3),
-    ("Name: Ada\nPuzzle 3: spin A\n\nPuzzle 4: turn A, wait\nPuzzle 3: turn B, wait\n", 4),
+  (input, line_number, advice) = each(
+    (
+      "Name: Ada\nPuzzle 1: turn A B, wait, start, wait\nName Ben\nPuzzle 2: turn A, wait\n",
+      3,
+      "write a heading as in",
+    ),
+    (
+      "Name: Ada\nPuzzle 3: spin A\n\nPuzzle 4: turn A, wait\nPuzzle 3: turn B, wait\n",
+      4,
+      "isn't on the sheet",
+    ),
   )
   with_tool(() => {
-    result = run_command(score_three, input: input)
-    expect (result.exit_code, result.stdout) == (2, "")
-    expect result.stderr.starts_with("sandtimer: line {line_number} of the class file: ")
+    expect_refusal(run_command(score_three, input: input), :class_file, line_number, advice)
   })
-}
-
-// Expects no scores, and a message that gives the line and shows how to write a heading.
-fn expect_class_refusal(result: CommandResult, line_number: Int, advice: Str) {
-  expect (result.exit_code, result.stdout) == (2, "")
-  expect result.stderr.starts_with("sandtimer: line {line_number} of the class file: ")
-  expect result.stderr.contains(advice)
 }
 
 test "a heading that doesn't begin its line isn't lost" with scenarios {
@@ -664,7 +688,8 @@ test "a heading that doesn't begin its line isn't lost" with scenarios {
   )
   command = "score 4 7 --moves 4 {each("", "--pupil Ada")}"
   with_tool(() => {
-    expect_class_refusal(run_command(command, input: input), line_number, advice: "begin a line")
+    result = run_command(command, input: input)
+    expect_refusal(result, :class_file, line_number, advice: "begin a line")
   })
 }
 
@@ -672,7 +697,8 @@ test "an answer that's numbered as on the sheet doesn't join the answer above" w
   input = "Name: Ada\nPuzzle 1: turn A B, wait, start, wait\n2. turn A, wait, turn A, wait\n"
   command = "score 4 7 --moves 4 {each("", "--pupil Ada")}"
   with_tool(() => {
-    expect_class_refusal(run_command(command, input: input), line_number: 3, advice: "Puzzle 2:")
+    result = run_command(command, input: input)
+    expect_refusal(result, :class_file, line_number: 3, advice: "Puzzle 2:")
   })
 }
 
@@ -826,8 +852,7 @@ test "a pupil's page needs their exact name, and a class file with no mistake" w
 
     input = "Name: Ada\nPuzzle 1: turn A B, wait, start\nName: Ben\nwait\nPuzzle 1: turn A, wait\n"
     result = run_command("{score_three} --pupil Ada", input: input)
-    expect (result.exit_code, result.stdout) == (2, "")
-    expect result.stderr.starts_with("sandtimer: line 4 of the class file: ")
+    expect_refusal(result, :class_file, line_number: 4, advice: "Puzzle 1:")
   })
 }
 
@@ -960,19 +985,7 @@ test "an extra puzzle may be harder than --max-turns, and looks like any other" 
 
           Timers: A = 4:00, B = 7:00. At most 4 moves.
 
-          Measure each time exactly, in as few turns as you can.
-
-          - Every timer begins with its sand in the bottom bulb.
-          - You may turn timers only at the start, or just as one runs out.
-            You may turn a timer that is still running.
-          - Each timer that you turn over is one turn.
-            All the turns at one moment make one move. Waiting is free.
-          - You may start timing at once, or later, as a timer runs out.
-
-          Write your steps in order, with these words:
-            turn A       turn timer A over (you may name several timers)
-            wait for A   wait until timer A runs out
-            start, stop  start and stop timing
+          {sheet_instructions}
 
           Warm-up
           -------
