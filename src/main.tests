@@ -1,13 +1,31 @@
-// These tests run the real main on a simulated machine.
+// What the tests in commands/ share. They run the real main on a simulated machine.
 import server/scenarios { CommandResult, run_command, write_file }
 import ./helpers { SmallLimit, classic }
 import ./model { fewest_turns_by_model }
 import ./printed { Question, handed_in, read_questions, read_rows }
 
-const mark_nine = "mark 4 7 --moves 4 --target 9"
+pub const mark_nine = "mark 4 7 --moves 4 --target 9"
+pub const score_three = "score 4 7 --moves 4 --puzzles 3"
+
+pub const week_one = """
+  # Logic club
+  Name: Ada
+  Puzzle 1: turn A B, wait, start, wait
+  Puzzle 2: turn A B, wait, turn A, wait, start, turn B, wait for A
+  Puzzle 3: turn A, wait, turn A, wait
+
+  Name: Ben
+  Puzzle 2: turn A B, wait for A, turn A
+  wait for a timer to run out
+  Puzzle 1:
+  1. Turn both.
+  2. Wait until A runs out, then start timing.
+  3. Wait for B.
+
+  """
 
 // This is written out, and not taken from pages.stet, so that a change there is noticed.
-const sheet_instructions = """
+pub const sheet_instructions = """
   Measure each time exactly, in as few turns as you can.
 
   - Every timer begins with its sand in the bottom bulb.
@@ -23,188 +41,24 @@ const sheet_instructions = """
     start, stop  start and stop timing
   """
 
-fn with_tool(scene: fn()) {
+pub fn with_tool(scene: fn()) {
   scenarios.run(main, autostart: false, files: [("ada.txt", classic)], scene)
 }
 
-fn last_line(result: CommandResult) -> (Int, Text) {
+pub fn last_line(result: CommandResult) -> (Int, Text) {
   (result.exit_code, result.stdout.lines().last() else "")
 }
 
-table Input  | title: Str {
-  answer     | "the answer"
-  class_file | "the class file"
+pub table Input | title: Str {
+  answer        | "the answer"
+  class_file    | "the class file"
 }
 
 // Expects nothing to be marked, and a message that gives the line and says what to do about it.
-fn expect_refusal(result: CommandResult, input: Input, line_number: Int, advice: Str) {
+pub fn expect_refusal(result: CommandResult, input: Input, line_number: Int, advice: Str) {
   expect (result.exit_code, result.stdout) == (2, "")
   expect result.stderr.starts_with("sandtimer: line {line_number} of {input.title}: ")
   expect result.stderr.contains(advice)
-}
-
-test "explore lists each duration under its fewest turns" with scenarios {
-  with_tool(() => {
-    expect run_command("explore 4 7 --moves 4") == CommandResult {
-      stdout: """
-        Timers: A = 4:00, B = 7:00. At most 4 moves.
-
-         1 turn:  4:00   7:00
-        2 turns:  3:00   8:00  11:00  14:00
-        3 turns:  1:00  10:00  12:00  15:00  18:00  21:00
-        4 turns:  5:00   6:00  16:00  17:00  19:00  22:00  25:00  28:00
-        5 turns:  2:00   9:00  13:00  24:00
-
-        In all, 24 durations can be measured.
-
-        """,
-    }
-  })
-}
-
-test "explore says when its list stops short" with scenarios {
-  with_tool(() => {
-    expect last_line(run_command("explore 4 7 --moves 4 --max-turns 2"))
-      == (
-        0,
-        "6 durations can be measured in up to 2 turns. The search stopped there, so there may be more.",
-      )
-  })
-}
-
-test "explore lists durations up to 999999:59, and no longer" with scenarios {
-  with_tool(() => {
-    expect run_command("explore 999999:59 --moves 3").stdout
-      .ends_with("\n\n1 turn:  999999:59\n\nIn all, 1 duration can be measured.\n")
-  })
-}
-
-test "a worksheet grades its puzzles, and gives nothing away" with scenarios {
-  with_tool(() => {
-    result = run_command("worksheet 4 7 --moves 4 --puzzles 2")
-    expect (result.exit_code, result.stderr) == (0, "")
-    expect result.stdout.contains("Timers: A = 4:00, B = 7:00. At most 4 moves.")
-    expect result.stdout.contains(
-      "Steady\n------\n\n 1. Measure 1:00. It can be done in 3 turns.\n\n    __"
-    )
-    expect result.stdout.contains(
-      "Tricky\n------\n\n 2. Measure 9:00. It can be done in 5 turns.\n\n    __"
-    )
-    expect not result.stdout.contains("wait for B")
-  })
-}
-
-test "a worksheet gives the rules and the words to use" with scenarios {
-  with_tool(() => {
-    expect run_command("worksheet 4 7 --moves 1 --puzzles 1") == CommandResult {
-      stdout: """
-        SAND TIMER PUZZLES          Name: ______________________________
-
-        Timers: A = 4:00, B = 7:00. At most 1 move.
-
-        {sheet_instructions}
-
-        Warm-up
-        -------
-
-         1. Measure 3:00. It can be done in 2 turns.
-
-            ____________________________________________________________________
-
-        """,
-    }
-  })
-}
-
-// A line of the sheet's rules, and an answer whose mark depends on it.
-data ShownRule { line: Text, target: Int, answer: Text, verdict: Text }
-
-const shown_rules: List<ShownRule> = [
-  ShownRule {
-    line: "- Every timer begins with its sand in the bottom bulb.",
-    target: 4,
-    answer: "wait for A",
-    verdict: "Not correct: it measures 0:00, not 4:00.",
-  },
-  ShownRule {
-    line: "- You may turn timers only at the start, or just as one runs out.",
-    target: 6,
-    answer: "turn B, wait 3:00, turn B, wait for B",
-    verdict: "Not correct: step 2 says \"wait 3:00\", but no timer runs out just then",
-  },
-  ShownRule {
-    line: "  You may turn a timer that is still running.",
-    target: 8,
-    answer: "turn A B, wait for A, turn B, wait for B",
-    verdict: "Correct: 8:00",
-  },
-  ShownRule {
-    line: "- Each timer that you turn over is one turn.",
-    target: 7,
-    answer: "turn A B, wait for B",
-    verdict: "Correct: 7:00 in 2 turns",
-  },
-  ShownRule {
-    line: "  All the turns at one moment make one move. Waiting is free.",
-    target: 7,
-    answer: "turn A, turn B, wait for A, wait for B",
-    verdict: "Correct: 7:00 in 2 turns and 1 move.",
-  },
-  ShownRule {
-    line: "- You may start timing at once, or later, as a timer runs out.",
-    target: 3,
-    answer: "turn A B, wait for A, start, wait for B, stop",
-    verdict: "Correct: 3:00",
-  },
-]
-
-test "each rule on a sheet is one that answers are marked by" with scenarios {
-  setup = each("4 7 -m 2", "4 7 9 -m 5")
-  with_tool(() => {
-    paragraphs = run_command("worksheet {setup}").stdout.split_text("\n\n").map(text => copy text)
-    expect paragraphs.has(shown_rules.map(rule => rule.line).join("\n"))
-    for rule in shown_rules {
-      (_, verdict) = last_line(run_command("mark {setup} -t {rule.target}", input: rule.answer))
-      expect verdict.starts_with(rule.verdict)
-    }
-  })
-}
-
-test "each printed key is marked correct, in the printed turns" with scenarios {
-  setup = each("4 7 -m 4", "2:30 -m 12", "3 3 -m 10", "0:45 2:20 5 -m 5")
-  worksheet = "worksheet {setup} --max-turns 10"
-  with_tool(() => {
-    sheet = run_command(worksheet).stdout
-    keys = read_questions(run_command("{worksheet} --key").stdout)
-    expect keys.size == 10
-    for key in keys {
-      expect sheet.contains(key.line)
-
-      (exit_code, verdict) = last_line(run_command("mark {setup} -t {key.time}", input: key.steps))
-      expect exit_code == 0 and verdict.starts_with("Correct: {key.time} in {key.turns} turn")
-    }
-  })
-}
-
-test "a worksheet says when there are too few puzzles" with scenarios {
-  with_tool(() => {
-    expect run_command("worksheet 2:30 --moves 1 --key") == CommandResult {
-      stderr: "sandtimer: these limits allow only 1 of the 10 puzzles\n",
-      stdout: """
-        SAND TIMER PUZZLES: KEY
-
-        Timers: A = 2:30. At most 1 move.
-        Each answer has the fewest turns. Other answers may be correct too.
-
-        Warm-up
-        -------
-
-         1. Measure 2:30. It can be done in 1 turn.
-            start, turn A, wait for A, stop
-
-        """,
-    }
-  })
 }
 
 test "mark shows both bulbs of each timer after every step" with scenarios {
@@ -504,82 +358,6 @@ test "mark reads English that leaves no doubt" with scenarios {
     }
   })
 }
-
-test "refuses bad timers, limits and targets" with scenarios {
-  arguments = each(
-    "explore 4 7",
-    "worksheet 4 7 -m 4 --puzzles 0",
-    "explore 4 7 -m 4 --max-turns 0",
-    "mark -m 4 -t 9",
-    "mark 1 2 3 4 -m 4 -t 9",
-    "mark 0 -m 4 -t 9",
-    "mark 4:60 -m 4 -t 9",
-    "mark 4 -m 0 -t 9",
-    "mark 4 -t 9",
-    "mark 4 -m 4 -t 0:00",
-  )
-  with_tool(() => expect last_line(run_command(arguments)) == (2, ""))
-}
-
-test "a second --extra or --class doesn't replace the first" with scenarios {
-  (arguments, option) = each(
-    ("worksheet 4 7 --moves 4 --puzzles 2 --max-turns 3 --extra 9 --extra 2", "--extra"),
-    ("score 4 7 --moves 4 --class ada.txt --class ben.txt", "--class"),
-  )
-  with_tool(() => {
-    write_file("ada.txt", "Name: Ada\n")
-    write_file("ben.txt", "Name: Ben\n")
-    expect run_command(arguments) == given_twice(option)
-  })
-}
-
-// The options come from --help, so that one that's added later is tried too.
-test "every option of every command is refused if it's given twice, in either form" with scenarios {
-  command = each("explore", "worksheet", "mark", "score")
-  needed = if command == "mark" { ["--moves", "--target"][..] } else { ["--moves"][..] }
-  with_tool(() => {
-    help = run_command("{command} --help").stdout.lines().map(line => copy line)
-    options = help.filter(line => line.starts_with("  -") and not line.contains("--help"))
-    expect options.size >= 2
-
-    for line in options {
-      words = line.trim().cut_text("  ").0.replace(",", "").split_text(" ").map(word => copy word)
-      names = words.filter(word => word.starts_with("-"))
-      long_name = names[names.size - 1]
-      value = if words.size > names.size { "4" } else { "" }
-      others = needed.filter(name => name != long_name).map(name => "{name} 4").join(" ")
-      for first in names {
-        for second in names {
-          expect run_command("{command} {first} {value} 4 7 {others} {second} {value}")
-            == given_twice(long_name)
-        }
-      }
-    }
-  })
-}
-
-fn given_twice(option: Str) -> CommandResult {
-  CommandResult { exit_code: 2, stderr: "sandtimer: {option} was given twice (see --help)\n" }
-}
-
-const score_three = "score 4 7 --moves 4 --puzzles 3"
-
-const week_one = """
-  # Logic club
-  Name: Ada
-  Puzzle 1: turn A B, wait, start, wait
-  Puzzle 2: turn A B, wait, turn A, wait, start, turn B, wait for A
-  Puzzle 3: turn A, wait, turn A, wait
-
-  Name: Ben
-  Puzzle 2: turn A B, wait for A, turn A
-  wait for a timer to run out
-  Puzzle 1:
-  1. Turn both.
-  2. Wait until A runs out, then start timing.
-  3. Wait for B.
-
-  """
 
 test "score prints a table, and a note on each answer that falls short" with scenarios {
   with_tool(() => {
@@ -1212,17 +990,6 @@ test "score gives an extra puzzle its place on a pupil's page" with scenarios {
 
           """,
       }
-  })
-}
-
-test "a badly written extra time is refused as a target is" with scenarios {
-  command = each("worksheet", "score")
-  time = each("9:75", "0", "2:3", "nine", "1000000")
-  with_tool(() => {
-    message = run_command("mark 4 7 --moves 4 --target {time}").stderr
-    expect message.starts_with("sandtimer: --target must be minutes")
-    expect run_command("{command} 4 7 --moves 4 --extra {time}")
-      == CommandResult { exit_code: 2, stderr: message.replace("--target", "--extra") }
   })
 }
 
