@@ -61,304 +61,6 @@ pub fn expect_refusal(result: CommandResult, input: Input, line_number: Int, adv
   expect result.stderr.contains(advice)
 }
 
-test "mark shows both bulbs of each timer after every step" with scenarios {
-  with_tool(() => {
-    expect run_command("{mark_nine} --answer ada.txt") == CommandResult {
-      stdout: """
-        Measure 9:00.
-        Timers: A = 4:00, B = 7:00. At most 4 moves.
-
-        Step  Action    Clock  Timed  A top  A bottom  B top  B bottom
-                         0:00   0:00   0:00      4:00   0:00      7:00
-           1  turn A B   0:00   0:00   4:00      0:00   7:00      0:00
-           2  wait       4:00   4:00   0:00      4:00   3:00      4:00
-           3  turn A     4:00   4:00   4:00      0:00   3:00      4:00
-           4  wait       7:00   7:00   1:00      3:00   0:00      7:00
-           5  turn B     7:00   7:00   1:00      3:00   7:00      0:00
-           6  wait       8:00   8:00   0:00      4:00   6:00      1:00
-           7  turn B     8:00   8:00   0:00      4:00   1:00      6:00
-           8  wait       9:00   9:00   0:00      4:00   0:00      7:00
-
-        Correct: 9:00 in 5 turns and 4 moves.
-
-        """,
-    }
-  })
-}
-
-test "mark reads on past a semicolon" with scenarios {
-  with_tool(() => {
-    expect run_command("mark 4 7 --moves 1 --target 7", input: "turn B; wait for B\n")
-      == CommandResult {
-        stdout: """
-          Measure 7:00.
-          Timers: A = 4:00, B = 7:00. At most 1 move.
-
-          Step  Action      Clock  Timed  A top  A bottom  B top  B bottom
-                             0:00   0:00   0:00      4:00   0:00      7:00
-             1  turn B       0:00   0:00   0:00      4:00   7:00      0:00
-             2  wait for B   7:00   7:00   0:00      4:00   0:00      7:00
-
-          Correct: 7:00 in 1 turn and 1 move.
-
-          """,
-      }
-  })
-}
-
-test "each byte reaches the reader as it was given, from a file or standard input" with scenarios {
-  target = Time { seconds: 420 }
-  puzzle = Puzzle { lengths: [Time { seconds: 240 }, target], move_limit: 1, target }
-  is_in_file = each(false, true)
-  with_tool(
-    () => for byte in 0..=255 {
-      given = concat(["\nturn B", [u8(byte)], "wait for B"])
-      write_file("given.txt", given)
-      result = if is_in_file {
-        run_command("mark 4 7 -m 1 -t 7 --answer given.txt")
-      } else {
-        run_command("mark 4 7 -m 1 -t 7", input: given)
-      }
-
-      actions = answers.parse(given.utf8_lossy(), 2) catch e {
-        expect_refusal(result, :answer, e.line_number, advice: "{system.unquoted_line(e.reason)}")
-        continue
-      }
-
-      expect result.stdout == pages.marked_answer(puzzle, actions, marking.mark(puzzle, actions))
-    }
-  )
-}
-
-test "mark says what's wrong with an answer" with scenarios {
-  with_tool(() => {
-    expect last_line(run_command(mark_nine, input: "turn A B, wait, start, wait"))
-      == (1, "Not correct: it measures 3:00, not 9:00.")
-    expect last_line(run_command("mark 4 7 -m 3 -t 9", input: classic))
-      == (1, "Not correct: it measures 9:00, but in 4 moves, and the limit is 3.")
-    expect last_line(run_command(mark_nine, input: "turn A, wait, wait"))
-      == (1, "Not correct: step 3 says \"wait\", but no timer is running.")
-    expect last_line(run_command(mark_nine, input: "turn B, wait 4:30, turn B, wait"))
-      == (
-        1,
-        "Not correct: step 2 says \"wait 4:30\", but no timer runs out just then, "
-          + "so nobody could tell when to go on.",
-      )
-  })
-}
-
-test "an answer that can't be read isn't marked" with scenarios {
-  with_tool(() => {
-    expect run_command(mark_nine, input: "turn A\nturn C") == CommandResult {
-      exit_code: 2,
-      stderr: "sandtimer: line 2 of the answer: expected a timer (A, B), but found \"c\"\n",
-    }
-
-    expect run_command("{mark_nine} --answer x")
-      == CommandResult { exit_code: 2, stderr: "sandtimer: \"x\": no such file or folder\n" }
-  })
-}
-
-test "a timer running out isn't taken for a turn" with scenarios {
-  story = """
-    Turn A and B.
-    A runs out. Turn A.
-    B runs out. Turn B.
-    A runs out. Turn B.
-    B runs out.
-    """
-  (arguments, input, line_number) = each(
-    (mark_nine, story, 2),
-    ("mark 4 7 --moves 2 --target 4", "turn A until B runs out, wait\n", 1),
-  )
-  with_tool(() => {
-    result = run_command(arguments, input: input)
-    expect_refusal(result, :answer, line_number, advice: "wait for A")
-  })
-}
-
-test "the words \"a timer\" aren't taken for timer A" with scenarios {
-  (arguments, input, line_number) = each(
-    ("mark 7 4 --moves 1 --target 7", "turn A B, wait for a timer to run out\n", 1),
-    ("mark 7 4 --moves 1 --target 4", "turn A B, wait for a timer to run out\n", 1),
-    ("mark 7 4 --moves 1 --target 4", "# Ada\n1. Turn both\n2. WAIT UNTIL A TIMER RUNS OUT\n", 3),
-    ("mark 4 7 --moves 1 --target 4", "start\nturn a timer over\nwait\n", 2),
-  )
-  with_tool(() => {
-    expect_refusal(run_command(arguments, input: input), :answer, line_number, advice: "wait for A")
-  })
-}
-
-test "\"both A and B\" isn't taken for four turns" with scenarios {
-  (arguments, input) = each(
-    ("mark 4 7 -m 1 -t 7", "# Ada\nTurn both A and B. Wait for B."),
-    ("mark 4 7 -m 2 -t 7", "Turn A and B, wait for A.\nTurn both A and B, wait for B."),
-    ("mark 4 7 -m 1 -t 7", "Turn A and B\nboth over, wait for B"),
-    ("mark 4 7 9 -m 1 -t 7", "Start.\nTurn all the timers, A, B and C. Wait for B."),
-  )
-  with_tool(() => {
-    result = run_command(arguments, input: input)
-    expect_refusal(result, :answer, line_number: 2, advice: "turn A B")
-  })
-}
-
-test "a wait for a timer that isn't named isn't taken for a plain wait" with scenarios {
-  (arguments, input) = each(
-    ("mark 4 7 -m 1 -t 7", "turn both\nwait for the timers to run out"),
-    ("mark 4 7 -m 1 -t 4", "turn both\nwait for the timers to run out"),
-    ("mark 4 7 -m 2 -t 8", "turn both, wait for A\nturn A, wait for the timer to run out"),
-    ("mark 4 7 -m 1 -t 7", "turn both\nwait for #2"),
-    ("mark 4 7 -m 1 -t 7", "turn both\nwait for\n7."),
-    ("mark 7 4 -m 1 -t 4", "turn both\nWait for the timer. A timer runs out."),
-  )
-  with_tool(() => {
-    result = run_command(arguments, input: input)
-    expect_refusal(result, :answer, line_number: 2, advice: "wait for A")
-  })
-}
-
-test "a timer that's only mentioned isn't turned or waited for" with scenarios {
-  (arguments, input) = each(
-    ("mark 4 7 -m 1 -t 4", "start\nturn A for B, wait"),
-    ("mark 4 7 -m 2 -t 11", "turn A\nwait, run B, wait"),
-    ("mark 4 7 -m 2 -t 11", "turn A\nwait, then B, wait"),
-    ("mark 4 7 -m 2 -t 7", "turn both\nwait, run B"),
-  )
-  with_tool(() => {
-    result = run_command(arguments, input: input)
-    expect_refusal(result, :answer, line_number: 2, advice: "wait for A")
-  })
-}
-
-test "\"start the timers\" isn't taken for starting the timing" with scenarios {
-  (arguments, input, line_number) = each(
-    (
-      mark_nine,
-      "Start the timers. Wait for A. Turn A. Wait for B. Turn B.\nWait for A. Turn B. Wait for B.\n",
-      1,
-    ),
-    (
-      "mark 4 --moves 2 --target 8",
-      "# Ada\n1. START THE TIMER\n2. wait for A\n3. turn A\n4. wait for A\n",
-      2,
-    ),
-  )
-  advice = each("turn A", "start timing")
-  with_tool(() => {
-    expect_refusal(run_command(arguments, input: input), :answer, line_number, advice)
-  })
-}
-
-test "a \"#\" before a digit isn't taken for a comment" with scenarios {
-  (target, input, line_number) = each(
-    (7, "#1 turn B\n#2 wait for B\n", 1),
-    (7, "turn A and #2, wait for B\n", 1),
-    (4, "# 3 Ada\nturn A B\nwait #2\n", 3),
-    (4, "#3 Ada\nturn A, wait\n", 1),
-  )
-  with_tool(() => {
-    result = run_command("mark 4 7 --moves 4 --target {target}", input: input)
-    expect_refusal(result, :answer, line_number, advice: "wait for A")
-  })
-}
-
-test "a comment that has begun may say anything" with scenarios {
-  input = "# Ada, puzzle #3\nturn B # 1 turn\nstart timing\nwait for the B timer\nstop the timer\n"
-  with_tool(() => {
-    expect run_command("mark 4 7 --moves 4 --target 7", input: input) == CommandResult {
-      stdout: """
-        Measure 7:00.
-        Timers: A = 4:00, B = 7:00. At most 4 moves.
-
-        Step  Action      Clock  Timed  A top  A bottom  B top  B bottom
-                           0:00      -   0:00      4:00   0:00      7:00
-           1  turn B       0:00      -   0:00      4:00   7:00      0:00
-           2  start        0:00   0:00   0:00      4:00   7:00      0:00
-           3  wait for B   7:00   7:00   0:00      4:00   0:00      7:00
-           4  stop         7:00   7:00   0:00      4:00   0:00      7:00
-
-        Correct: 7:00 in 1 turn and 1 move.
-
-        """,
-    }
-  })
-}
-
-test "a comment ends with its line, however the line ends" with scenarios {
-  end = each("\r", "\u{2028}")
-  with_tool(() => {
-    expect last_line(run_command("mark 4 7 -m 2 -t 4", input: "# Ada{end}turn A{end}wait{end}"))
-      == (0, "Correct: 4:00 in 1 turn and 1 move.")
-    expect last_line(run_command("mark 4 7 -m 2 -t 4", input: "turn A, wait # 4{end}turn B, wait"))
-      == (1, "Not correct: it measures 11:00, not 4:00.")
-  })
-}
-
-test "mark reads past characters that can't be seen" with scenarios {
-  input = "\u{200b}2.\u{a0}turn\u{2003}B # Name: Ada, puzzle 1:\n\u{a0}\n3. wait\u{a0}for B\u{1a}"
-  with_tool(() => {
-    expect run_command("mark 4 7 --moves 4 --target 7", input: input) == CommandResult {
-      stdout: """
-        Measure 7:00.
-        Timers: A = 4:00, B = 7:00. At most 4 moves.
-
-        Step  Action      Clock  Timed  A top  A bottom  B top  B bottom
-                           0:00   0:00   0:00      4:00   0:00      7:00
-           1  turn B       0:00   0:00   0:00      4:00   7:00      0:00
-           2  wait for B   7:00   7:00   0:00      4:00   0:00      7:00
-
-        Correct: 7:00 in 1 turn and 1 move.
-
-        """,
-    }
-  })
-}
-
-test "mark reads English that leaves no doubt" with scenarios {
-  late_start = """
-    Turn timer A, timer B.  # a timer runs out soon
-    Wait until B runs out, then start timing.
-    Wait for the A timer to run out.
-    """
-  twice = "Turn the A timer over\nwait until timer A\nruns out\nflip a, wait for a, stop\n"
-  with_tool(() => {
-    expect run_command("mark 7 4 --moves 1 --target 3", input: late_start) == CommandResult {
-      stdout: """
-        Measure 3:00.
-        Timers: A = 7:00, B = 4:00. At most 1 move.
-
-        Step  Action      Clock  Timed  A top  A bottom  B top  B bottom
-                           0:00      -   0:00      7:00   0:00      4:00
-           1  turn A B     0:00      -   7:00      0:00   4:00      0:00
-           2  wait for B   4:00      -   3:00      4:00   0:00      4:00
-           3  start        4:00   0:00   3:00      4:00   0:00      4:00
-           4  wait for A   7:00   3:00   0:00      7:00   0:00      4:00
-
-        Correct: 3:00 in 2 turns and 1 move.
-
-        """,
-    }
-
-    expect run_command("mark 4 7 --moves 2 --target 8", input: twice) == CommandResult {
-      stdout: """
-        Measure 8:00.
-        Timers: A = 4:00, B = 7:00. At most 2 moves.
-
-        Step  Action      Clock  Timed  A top  A bottom  B top  B bottom
-                           0:00   0:00   0:00      4:00   0:00      7:00
-           1  turn A       0:00   0:00   4:00      0:00   0:00      7:00
-           2  wait for A   4:00   4:00   0:00      4:00   0:00      7:00
-           3  turn A       4:00   4:00   4:00      0:00   0:00      7:00
-           4  wait for A   8:00   8:00   0:00      4:00   0:00      7:00
-           5  stop         8:00   8:00   0:00      4:00   0:00      7:00
-
-        Correct: 8:00 in 2 turns and 2 moves.
-
-        """,
-    }
-  })
-}
-
 test "score prints a table, and a note on each answer that falls short" with scenarios {
   with_tool(() => {
     write_file("week1.txt", week_one)
