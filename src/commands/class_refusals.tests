@@ -1,7 +1,6 @@
 // Class files and names that `score` refuses, so that it prints no scores.
 import server/scenarios { CommandResult, run_command }
 import ../main { expect_refusal, score_three, week_one, with_tool }
-import ../marking { Puzzle }
 
 test "score refuses a class file that's missing or has no pupils" with scenarios {
   with_tool(() => {

@@ -2,7 +2,6 @@
 import server/scenarios { CommandResult, run_command }
 import ../helpers { SmallLimit }
 import ../main { sheet_instructions, week_one, with_tool }
-import ../marking { Puzzle }
 import ../model { fewest_turns_by_model }
 import ../printed { Question, handed_in, read_questions, read_rows }
 

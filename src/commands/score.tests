@@ -1,7 +1,6 @@
 // The table and the pupils' pages that `score` prints.
 import server/scenarios { CommandResult, run_command, write_file }
 import ../main { score_three, week_one, with_tool }
-import ../marking { Puzzle }
 import ../printed { handed_in, read_questions, read_rows }
 
 test "score prints a table, and a note on each answer that falls short" with scenarios {

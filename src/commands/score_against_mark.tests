@@ -3,7 +3,6 @@ import server/scenarios { CommandResult, run_command }
 import ../answers
 import ../helpers { classic }
 import ../main { score_three, with_tool }
-import ../marking { Puzzle }
 import ../printed { read_rows }
 
 // Pieces of answers to the sheet of `score_three`: right, wasteful, wrong, empty and refused.
