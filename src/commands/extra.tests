@@ -316,3 +316,35 @@ test "--extra changes no other puzzle, and score numbers them all as the sheet d
     expect read_rows(scores.stdout)[4] == "Key {"2 ".repeat(keys.size)}{2 * keys.size}"
   })
 }
+
+test "an extra time that's the only puzzle is set once" with scenarios {
+  with_tool(() => {
+    expect run_command("worksheet 4 7 --moves 4 --puzzles 1 --extra 9 --key") == CommandResult {
+      stderr: "sandtimer: 9:00 is already on the sheet, so --extra adds nothing\n",
+      stdout: """
+        SAND TIMER PUZZLES: KEY
+
+        Timers: A = 4:00, B = 7:00. At most 4 moves.
+        Each answer has the fewest turns. Other answers may be correct too.
+
+        Tricky
+        ------
+
+         1. Measure 9:00. It can be done in 5 turns.
+            start, turn A B, wait for A, turn A, wait for B, turn B, wait for A,
+            turn B, wait for B, stop
+
+        """,
+    }
+  })
+}
+
+test "score gives no table for an extra time that can't be measured" with scenarios {
+  input = "Name: Ada\nPuzzle 1: turn A B, wait, start, wait\n"
+  with_tool(() => {
+    expect run_command("score 4 7 --moves 3 --extra 9", input: input) == CommandResult {
+      exit_code: 2,
+      stderr: "sandtimer: --extra 9:00 can't be measured with these timers in at most 3 moves\n",
+    }
+  })
+}

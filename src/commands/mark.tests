@@ -190,3 +190,61 @@ test "each byte reaches the reader as it was given, from a file or standard inpu
     }
   )
 }
+
+test "mark replays all of an answer that has too many moves" with scenarios {
+  answer = """
+    1) Flip both.
+    2) Wait, then turn A.
+    3) Wait, then turn B.
+    4) Wait, then turn B.
+    5) Wait.
+
+    """
+  with_tool(() => {
+    write_file("club/ada.txt", answer)
+    expect run_command("mark 4 7 -m 3 -t 9 -a club/ada.txt") == CommandResult {
+      exit_code: 1,
+      stdout: """
+        Measure 9:00.
+        Timers: A = 4:00, B = 7:00. At most 3 moves.
+
+        Step  Action    Clock  Timed  A top  A bottom  B top  B bottom
+                         0:00   0:00   0:00      4:00   0:00      7:00
+           1  turn A B   0:00   0:00   4:00      0:00   7:00      0:00
+           2  wait       4:00   4:00   0:00      4:00   3:00      4:00
+           3  turn A     4:00   4:00   4:00      0:00   3:00      4:00
+           4  wait       7:00   7:00   1:00      3:00   0:00      7:00
+           5  turn B     7:00   7:00   1:00      3:00   7:00      0:00
+           6  wait       8:00   8:00   0:00      4:00   6:00      1:00
+           7  turn B     8:00   8:00   0:00      4:00   1:00      6:00
+           8  wait       9:00   9:00   0:00      4:00   0:00      7:00
+
+        Not correct: it measures 9:00, but in 4 moves, and the limit is 3.
+
+        """,
+    }
+  })
+}
+
+test "a replay of three timers ends at a wait that isn't allowed" with scenarios {
+  input = "turn all, wait 2:20, start, turn A, wait 3:00, stop\n"
+  with_tool(() => {
+    expect run_command("mark 1:30 2:20 5 --moves 2 --target 3", input: input) == CommandResult {
+      exit_code: 1,
+      stdout: """
+        Measure 3:00.
+        Timers: A = 1:30, B = 2:20, C = 5:00. At most 2 moves.
+
+        Step  Action      Clock  Timed  A top  A bottom  B top  B bottom  C top  C bottom
+                           0:00      -   0:00      1:30   0:00      2:20   0:00      5:00
+           1  turn A B C   0:00      -   1:30      0:00   2:20      0:00   5:00      0:00
+           2  wait 2:20    2:20      -   0:00      1:30   0:00      2:20   2:40      2:20
+           3  start        2:20   0:00   0:00      1:30   0:00      2:20   2:40      2:20
+           4  turn A       2:20   0:00   1:30      0:00   0:00      2:20   2:40      2:20
+
+        Not correct: step 5 says "wait 3:00", but no timer runs out just then, so nobody could tell when to go on.
+
+        """,
+    }
+  })
+}

@@ -232,3 +232,38 @@ test "a name is the same with a tab as with a space" with scenarios {
     expect page.exit_code == 0 and page.stdout.starts_with("Name: Ada Lee\n")
   })
 }
+
+test "score reads headings, names and comments in every form that they may take" with scenarios {
+  input = "Name: Ada McKay: 4B #2\nPUZZLE\t01: then\n1. turn A B # Puzzle2: next\n"
+    + "2. wait, start, wait\nPuzzle 2:\n\nturn A B\nwait #2\n"
+    + "name:ADA MCKAY\nPuzzle 3: turn B, wait 7:00\n"
+  with_tool(() => {
+    expect run_command("score 4 7 -m 4 -n 3", input: input) == CommandResult {
+      exit_code: 5,
+      stdout: """
+        Timers: A = 4:00, B = 7:00. At most 4 moves.
+
+        Puzzle               1     2     3
+        Measure           3:00  1:00  9:00  Out of 6
+        Ada McKay: 4B #2     2     ?     -        2?
+        ADA MCKAY            -     -     0         0
+        Solved               1     0     0
+
+        Ada McKay: 4B #2, puzzle 2: Not marked: line 8: "#" before a digit could be a step, a timer or a comment. Number steps and name timers as in: 2. wait for A, or begin a comment with a space, as in: # 3 Ada
+        ADA MCKAY, puzzle 3: Not correct: it measures 7:00, not 9:00.
+
+        """,
+    }
+  })
+}
+
+// README.md gives this as a limit.
+test "a line that doesn't begin as a heading does is part of the answer above" with scenarios {
+  line = each("Pupil: Ben", "Na\u{200b}me: Ben")
+  input = "Name: Ada\nPuzzle 2: turn A, wait\n{line}\nPuzzle 1: turn A B, wait, start, wait\n"
+  with_tool(() => {
+    result = run_command(score_three, input: input)
+    expect result.exit_code == 5
+    expect read_rows(result.stdout)[4..6] == ["Ada 2 ? - 2?", "Solved 1 0 0"]
+  })
+}

@@ -130,3 +130,57 @@ test "a worksheet says when there are too few puzzles" with scenarios {
     }
   })
 }
+
+test "a key wraps its long answers, under every grade" with scenarios {
+  with_tool(() => {
+    expect run_command("worksheet 2:30 --moves 7 --key") == CommandResult {
+      stderr: "sandtimer: these limits allow only 7 of the 10 puzzles\n",
+      stdout: """
+        SAND TIMER PUZZLES: KEY
+
+        Timers: A = 2:30. At most 7 moves.
+        Each answer has the fewest turns. Other answers may be correct too.
+
+        Warm-up
+        -------
+
+         1. Measure 2:30. It can be done in 1 turn.
+            start, turn A, wait for A, stop
+
+         2. Measure 5:00. It can be done in 2 turns.
+            start, turn A, wait for A, turn A, wait for A, stop
+
+        Steady
+        ------
+
+         3. Measure 7:30. It can be done in 3 turns.
+            start, turn A, wait for A, turn A, wait for A, turn A, wait for A,
+            stop
+
+         4. Measure 10:00. It can be done in 4 turns.
+            start, turn A, wait for A, turn A, wait for A, turn A, wait for A,
+            turn A, wait for A, stop
+
+        Tricky
+        ------
+
+         5. Measure 12:30. It can be done in 5 turns.
+            start, turn A, wait for A, turn A, wait for A, turn A, wait for A,
+            turn A, wait for A, turn A, wait for A, stop
+
+         6. Measure 15:00. It can be done in 6 turns.
+            start, turn A, wait for A, turn A, wait for A, turn A, wait for A,
+            turn A, wait for A, turn A, wait for A, turn A, wait for A, stop
+
+        Fiendish
+        --------
+
+         7. Measure 17:30. It can be done in 7 turns.
+            start, turn A, wait for A, turn A, wait for A, turn A, wait for A,
+            turn A, wait for A, turn A, wait for A, turn A, wait for A, turn A,
+            wait for A, stop
+
+        """,
+    }
+  })
+}
