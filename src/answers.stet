@@ -1,5 +1,5 @@
 // Written answers, such as "turn A and B, wait for A, start, wait for B, stop".
-import unicode
+import ./characters
 import ./sand { Timer, letters }
 import ./times { Time }
 import ./wording { Term, is_well_formed, meaning, names_real_timers, step_terms, terms_of }
@@ -22,9 +22,6 @@ const filler_words: List<Text> = [
   "and", "then", "the", "timer", "timers", "over", "for", "until", "to", "run", "runs", "out",
   "timing",
 ]
-
-// Besides LF. CR LF comes before CR, so that it ends just one line.
-const other_line_endings = ["\r\n", "\r", "\u{b}", "\u{c}", "\u{85}", "\u{2028}", "\u{2029}"]
 
 const separators = ascii_set(" ,;.")
 
@@ -57,7 +54,7 @@ pub fn parse(text: Str, timer_count: Int) -> List<Action> {
     every line in lines { not wording.has_hash_number(line) }
   }
 
-  plain = with_plain_endings(with_plain_spaces(text))
+  plain = characters.cleaned(text)
   words = split_words(plain.lines())
   expect_clear_wording(words)
   proof wording.keeps_each_hash(lines)
@@ -142,36 +139,6 @@ fn split_words(lines: [Str]) -> List<Word> {
   words
 }
 
-// Drops a byte order mark, and makes every line ending an LF.
-pub fn with_plain_endings(text: Str) -> Text {
-  claim result.lines() == wording.lines_in(text)
-
-  var plain: Text = text.trim_prefix("\u{feff}")
-  for ending in other_line_endings { plain = plain.replace(ending, "\n") }
-  plain
-}
-
-// Makes every kind of space, and every character that can't be seen, one ordinary space. Line
-// endings stay as they are.
-pub fn with_plain_spaces(text: Str) -> Text {
-  claim result == wording.spaced(text)
-
-  Text.from_chars(text.char_list().map(c => if is_unseen(c) { ' ' } else { c }))
-}
-
-fn is_unseen(c: Char) -> Bool {
-  claim result == wording.counts_as_space(c)
-
-  match c {
-    '!'..='~' | '\n'..='\r' | '\u{85}' | '\u{2028}' | '\u{2029}' => false
-    '\u{0}'..='\u{a0}' => true  // the control characters, the space and the no-break space
-
-    // Unicode doesn't list the blank braille pattern, or these marks of layout, as either kind.
-    '\u{2800}' | '\u{fff9}'..='\u{fffb}' | '\u{13430}'..='\u{1343f}' => true
-    else => c.is_space() or unicode.is_default_ignorable(c)
-  }
-}
-
 spec fn texts(words: [Word]) -> List<List<u8>> { words.map(word => word.text.bytes) }
 
 fn add_words(edit words: List<Word>, line: Str, line_number: Int) {
@@ -212,7 +179,7 @@ fn cut_step_number(line: Str) -> (u64?, Str) {
 pub fn misnumbered_line(text: Str) -> Int? {
   claim (result is none) == wording.is_numbered_from_one(text)
 
-  plain = with_plain_endings(with_plain_spaces(text))
+  plain = characters.cleaned(text)
   lines = plain.lines()
   first = try lines.find_where(line => step_number(line) is not none)
   words = split_words(lines[..first])

@@ -1,6 +1,7 @@
 // Class files, which have each pupil's name and then their answers to a worksheet.
 import unicode
 import ./answers { Unreadable }
+import ./characters
 import ./wording
 
 // What a pupil wrote for one puzzle, from the colon of its heading up to the next heading.
@@ -47,7 +48,7 @@ pub fn parse(text: Str, puzzle_count: Int) -> List<Pupil> {
     }
   }
 
-  plain = answers.with_plain_endings(text)
+  plain = characters.with_plain_endings(text)
   lines = plain.lines()
 
   var pupils = List<Pupil>(), names = Set<Text>(), is_in_answer = false
@@ -132,7 +133,7 @@ fn Line.is_heading(self) -> Bool { self is not :blank | :writing }
 
 fn classify(line: Str) -> Line {
   // If something unseen could hide a name, that pupil's answers would go to the pupil above.
-  plain = answers.with_plain_spaces(line).lower_ascii()
+  plain = characters.with_plain_spaces(line).lower_ascii()
   body = plain.trim_start()
   if has_later_heading(body) { return :stray_heading }
 
