@@ -3,6 +3,7 @@ import ./characters
 import ./sand { Timer, letters }
 import ./times { Time }
 import ./wording { Term, is_well_formed, meaning, names_real_timers, step_terms, terms_of }
+import ./words { Unreadable, Word, split_words, texts, up_to_next_verb }
 
 pub type Action =
   | turn(List<Timer>)
@@ -11,19 +12,6 @@ pub type Action =
   | wait_time(Time)
   | start  // the timing
   | stop
-
-// The answer couldn't be read, so it's neither right nor wrong.
-pub data Unreadable { line_number: Int, reason: Text }
-
-type Word { text: Text, line_number: Int }
-
-// These words only make an answer read as English.
-const filler_words: List<Text> = [
-  "and", "then", "the", "timer", "timers", "over", "for", "until", "to", "run", "runs", "out",
-  "timing",
-]
-
-const separators = ascii_set(" ,;.")
 
 pub fn Action.written(self) -> Text {
   match self {
@@ -125,76 +113,6 @@ fn parse_steps(words: [Word], timer_count: Int) -> List<Action> {
   actions
 }
 
-fn up_to_next_verb(words: [Word]) -> [Word] {
-  words[..words.find_where(word => word.is_verb()) else words.size]
-}
-
-// Leaves out comments, the numbers of steps and punctuation.
-fn split_words(lines: [Str]) -> List<Word> {
-  claim texts(result) == wording.words_in(lines)
-
-  var words = List<Word>()
-  for index, line in lines { add_words(edit words, line, line_number: index + 1) }
-
-  words
-}
-
-spec fn texts(words: [Word]) -> List<List<u8>> { words.map(word => word.text.bytes) }
-
-fn add_words(edit words: List<Word>, line: Str, line_number: Int) {
-  claim texts(words) == texts(old words) + wording.words_on(line)
-
-  (before_comment, comment) = line.cut('#')
-  body = cut_step_number(before_comment).1.lower_ascii()
-  parts = body.bytes.split_where(byte => separators.has(byte))
-  prove before_comment == line[..line.find_or_end('#')]
-  prove body == wording.after_number(line[..line.find_or_end('#')]).lower_ascii()
-  for done, part in parts {
-    invariant texts(words) == texts(old words) + parts[..done].filter(part => part.size > 0)
-
-    if part.is_empty() { continue }
-    text = part.utf8() else panic("a separator is never part of another character")
-    words.push(Word { text, line_number })
-  }
-
-  // "#2" may not be a comment. Its "#" is kept, to be refused in order with other unclear wording.
-  if comment?.bytes.first() is some('0'..='9') { words.push(Word { text: "#", line_number }) }
-}
-
-// Parts a line into any "3." or "3)" at its front, and the rest.
-fn cut_step_number(line: Str) -> (u64?, Str) {
-  claim result.1 == wording.after_number(line)
-
-  for mark in [".", ")"] {
-    if line.cut_text(mark) is (digits, some(rest)) and digits.trim().to_u64() is some(number) {
-      return (number, rest)
-    }
-  }
-
-  (none, line)
-}
-
-// Returns the line of an answer's first step number, unless that's a 1 that comes before every
-// step. A word that can't be read counts as a step, since it may have been meant as one.
-pub fn misnumbered_line(text: Str) -> Int? {
-  claim (result is none) == wording.is_numbered_from_one(text)
-
-  plain = characters.cleaned(text)
-  lines = plain.lines()
-  first = try lines.find_where(line => step_number(line) is not none)
-  words = split_words(lines[..first])
-  prove every at, word in words { texts(words)[at] == word.text.bytes }
-  prove words.all(word => word.is_filler()) == texts(words).all(word => wording.says_nothing(word))
-  if step_number(lines[first]) == 1 and words.all(word => word.is_filler()) { return none }
-  first + 1
-}
-
-fn step_number(line: Str) -> u64? {
-  claim result == wording.step_number(line)
-
-  cut_step_number(line.cut('#').0).0
-}
-
 // Fails at the first wording whose meaning would be lost with the comments and the filler words.
 fn expect_clear_wording(words: [Word]) {
   claim succeeds == wording.is_clear(texts(words))
@@ -237,30 +155,6 @@ fn could_mean_any_timer(words: [Word], at: Int) -> Bool {
   words[at].text == "a"
     and words.get(at + 1)?.text is some("timer")
     and words.get(at - 1)?.text is not some("the" | "timer")
-}
-
-fn Word.is_verb(self) -> Bool { @text is "turn" | "flip" | "wait" | "start" | "stop" }
-
-fn Word.is_filler(self) -> Bool {
-  claim result == wording.says_nothing(@text)
-
-  filler_words.has(@text)
-}
-
-fn Word.belongs_to_wait(self) -> Bool { @text is "until" | "run" | "runs" | "out" }
-
-fn Word.continues_a_list(self) -> Bool {
-  @text is "and" | "then" | "the" | "timer" | "timers" | "over"
-}
-
-fn Word.calls_for_a_name(self) -> Bool { @text is "for" | "timer" | "timers" or @belongs_to_wait() }
-
-fn Word.means_every_timer(self, timer_count: Int) -> Bool {
-  @text == "all" or (@text == "both" and timer_count == 2)
-}
-
-fn Word.unreadable(self, reason: Str) -> Unreadable {
-  Unreadable { line_number: @line_number, reason }
 }
 
 fn parse_action(verb: Word, phrase: [Word], timer_count: Int) -> Action {

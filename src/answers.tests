@@ -1,4 +1,5 @@
 import ./helpers { LineEnd, space_ranges }
+import ./words { filler_words }
 
 fn tidied(text: Str, timer_count: Int = 2) -> Text {
   parse(text, timer_count).map(action => action.written()).join(", ")

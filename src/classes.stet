@@ -1,8 +1,8 @@
 // Class files, which have each pupil's name and then their answers to a worksheet.
 import unicode
-import ./answers { Unreadable }
 import ./characters
 import ./wording
+import ./words { Unreadable, split_words, step_number, texts }
 
 // What a pupil wrote for one puzzle, from the colon of its heading up to the next heading.
 pub data Answer { line_number: Int, text: Text }
@@ -109,7 +109,7 @@ fn Pupil.add(edit self, number: Int, take answer: Answer, puzzle_count: Int) {
   }
 
   // The sheet numbers its puzzles as a pupil numbers steps, so this may be another puzzle's answer.
-  if answers.misnumbered_line(answer.text) is some(line_number) {
+  if misnumbered_line(answer.text) is some(line_number) {
     fail mistake(
       answer.line_number + line_number - 1,
       "an answer's step numbers have to begin with 1, before any step. "
@@ -118,6 +118,21 @@ fn Pupil.add(edit self, number: Int, take answer: Answer, puzzle_count: Int) {
   }
 
   @answers[number] = answer
+}
+
+// Returns the line of an answer's first step number, unless that's a 1 that comes before every
+// step. A word that can't be read counts as a step, since it may have been meant as one.
+fn misnumbered_line(text: Str) -> Int? {
+  claim (result is none) == wording.is_numbered_from_one(text)
+
+  plain = characters.cleaned(text)
+  lines = plain.lines()
+  first = try lines.find_where(line => step_number(line) is not none)
+  words = split_words(lines[..first])
+  prove every at, word in words { texts(words)[at] == word.text.bytes }
+  prove words.all(word => word.is_filler()) == texts(words).all(word => wording.says_nothing(word))
+  if step_number(lines[first]) == 1 and words.all(word => word.is_filler()) { return none }
+  first + 1
 }
 
 fn up_to_next_heading(first_line: Str, later: [Str]) -> Text {

@@ -1,12 +1,13 @@
 // The text that each command prints.
 import system
 import unicode
-import ./answers { Action, Unreadable }
+import ./answers { Action }
 import ./marking { Foul, Puzzle, Replay, Scene }
 import ./sand { Lengths, letters }
 import ./scoring { Card, Score, full_points }
 import ./search { Search }
 import ./times
+import ./words { Unreadable }
 import ./worksheets { Solved }
 
 const durations_per_line = 8

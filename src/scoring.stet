@@ -1,8 +1,9 @@
 // Gives points to a pupil's answers to a worksheet.
-import ./answers { Action, Unreadable }
+import ./answers { Action }
 import ./classes { Answer, Pupil }
 import ./marking { Puzzle, Replay }
 import ./rules { is_valid, needs_turns, turns_written }
+import ./words { Unreadable }
 import ./worksheets { Solved }
 
 pub const full_points = 2

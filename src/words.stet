@@ -1,0 +1,97 @@
+// Splits an answer into words, and says what kind of word each is.
+import ./wording
+
+// Why an answer or a class file couldn't be read. Such an answer is neither right nor wrong.
+pub data Unreadable { line_number: Int, reason: Text }
+
+pub data Word { text: Text, line_number: Int }
+
+// These words only make an answer read as English.
+pub const filler_words: List<Text> = [
+  "and", "then", "the", "timer", "timers", "over", "for", "until", "to", "run", "runs", "out",
+  "timing",
+]
+
+const separators = ascii_set(" ,;.")
+
+pub spec fn texts(words: [Word]) -> List<List<u8>> { words.map(word => word.text.bytes) }
+
+// Returns the words of some cleaned lines, in lower case. It leaves out comments, the numbers of
+// steps and punctuation.
+pub fn split_words(lines: [Str]) -> List<Word> {
+  claim texts(result) == wording.words_in(lines)
+
+  var words = List<Word>()
+  for index, line in lines { add_words(edit words, line, line_number: index + 1) }
+
+  words
+}
+
+fn add_words(edit words: List<Word>, line: Str, line_number: Int) {
+  claim texts(words) == texts(old words) + wording.words_on(line)
+
+  (before_comment, comment) = line.cut('#')
+  body = cut_step_number(before_comment).1.lower_ascii()
+  parts = body.bytes.split_where(byte => separators.has(byte))
+  prove before_comment == line[..line.find_or_end('#')]
+  prove body == wording.after_number(line[..line.find_or_end('#')]).lower_ascii()
+  for done, part in parts {
+    invariant texts(words) == texts(old words) + parts[..done].filter(part => part.size > 0)
+
+    if part.is_empty() { continue }
+    text = part.utf8() else panic("a separator is never part of another character")
+    words.push(Word { text, line_number })
+  }
+
+  // "#2" may not be a comment. Its "#" is kept, to be refused in order with other unclear wording.
+  if comment?.bytes.first() is some('0'..='9') { words.push(Word { text: "#", line_number }) }
+}
+
+pub fn step_number(line: Str) -> u64? {
+  claim result == wording.step_number(line)
+
+  cut_step_number(line.cut('#').0).0
+}
+
+// Parts a line into any "3." or "3)" at its front, and the rest.
+fn cut_step_number(line: Str) -> (u64?, Str) {
+  claim result.1 == wording.after_number(line)
+
+  for mark in [".", ")"] {
+    if line.cut_text(mark) is (digits, some(rest)) and digits.trim().to_u64() is some(number) {
+      return (number, rest)
+    }
+  }
+
+  (none, line)
+}
+
+pub fn up_to_next_verb(words: [Word]) -> [Word] {
+  words[..words.find_where(word => word.is_verb()) else words.size]
+}
+
+pub fn Word.unreadable(self, reason: Str) -> Unreadable {
+  Unreadable { line_number: @line_number, reason }
+}
+
+pub fn Word.is_verb(self) -> Bool { @text is "turn" | "flip" | "wait" | "start" | "stop" }
+
+pub fn Word.is_filler(self) -> Bool {
+  claim result == wording.says_nothing(@text)
+
+  filler_words.has(@text)
+}
+
+pub fn Word.means_every_timer(self, timer_count: Int) -> Bool {
+  @text == "all" or (@text == "both" and timer_count == 2)
+}
+
+pub fn Word.belongs_to_wait(self) -> Bool { @text is "until" | "run" | "runs" | "out" }
+
+pub fn Word.continues_a_list(self) -> Bool {
+  @text is "and" | "then" | "the" | "timer" | "timers" | "over"
+}
+
+pub fn Word.calls_for_a_name(self) -> Bool {
+  @text is "for" | "timer" | "timers" or @belongs_to_wait()
+}
