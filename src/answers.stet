@@ -1,5 +1,6 @@
-// Written answers, such as "turn A and B, wait for A, start, wait for B, stop".
+// Reads the steps of a written answer, such as "turn A and B, wait for A, start, wait for B, stop".
 import ./characters
+import ./clarity
 import ./sand { Timer, letters }
 import ./times { Time }
 import ./wording { Term, is_well_formed, meaning, names_real_timers, step_terms, terms_of }
@@ -44,7 +45,7 @@ pub fn parse(text: Str, timer_count: Int) -> List<Action> {
 
   plain = characters.cleaned(text)
   words = split_words(plain.lines())
-  expect_clear_wording(words)
+  clarity.expect_clear_wording(words)
   proof wording.keeps_each_hash(lines)
   proof says_its_texts(words, timer_count)
   parse_steps(words, timer_count)
@@ -68,18 +69,6 @@ pub proof fn any_space_will_do(text: Str, swapped: Str, timer_count: Int) {
 
 fn steps_if_read(text: Str, timer_count: Int) -> List<Action>? {
   parse(text, timer_count) catch _ { return none }
-}
-
-proof fn says_its_texts(words: [Word], timer_count: Int) {
-  claim said(words, timer_count) == wording.terms_in(texts(words), timer_count)
-}
-
-spec fn said(words: [Word], timer_count: Int) -> List<Term> {
-  words.flat_map(word => meaning(word.text, timer_count))
-}
-
-proof fn fillers_say_nothing(words: [Word], timer_count: Int) {
-  claim said(words.filter(word => not word.is_filler()), timer_count) == said(words, timer_count)
 }
 
 fn parse_steps(words: [Word], timer_count: Int) -> List<Action> {
@@ -113,50 +102,6 @@ fn parse_steps(words: [Word], timer_count: Int) -> List<Action> {
   actions
 }
 
-// Fails at the first wording whose meaning would be lost with the comments and the filler words.
-fn expect_clear_wording(words: [Word]) {
-  claim succeeds == wording.is_clear(texts(words))
-
-  var is_in_wait = false
-  for at, word in words {
-    invariant is_in_wait == wording.ends_in_a_wait(texts(words)[..at])
-
-    if word.text == "#" {
-      fail word.unreadable(
-        "\"#\" before a digit could be a step, a timer or a comment. Number steps and name timers "
-          + "as in: 2. wait for A, or begin a comment with a space, as in: # 3 Ada"
-      )
-    }
-
-    if word.is_verb() { is_in_wait = word.text == "wait" }
-    if word.text == "start" { expect_only_timing(up_to_next_verb(words[at + 1..])) }
-    if word.belongs_to_wait() and not is_in_wait {
-      fail word.unreadable("\"{word.text}\" can only be part of a wait, as in: wait for A")
-    }
-
-    if could_mean_any_timer(words, at) {
-      fail word.unreadable(
-        "\"a timer\" could mean any timer. Give just its letter, as in: turn A, or: wait for A"
-      )
-    }
-  }
-}
-
-fn expect_only_timing(phrase: [Word]) {
-  word = phrase.first_where(word => word.text is "timer" | "timers") else return
-  fail word.unreadable(
-    "\"start\" with \"{word.text}\" could mean turning or timing. "
-      + "Say which, as in: turn A, or: start timing"
-  )
-}
-
-// The "a" of "a timer" may not be a letter, but in "the A timer" and "timer A, timer B" it is.
-fn could_mean_any_timer(words: [Word], at: Int) -> Bool {
-  words[at].text == "a"
-    and words.get(at + 1)?.text is some("timer")
-    and words.get(at - 1)?.text is not some("the" | "timer")
-}
-
 fn parse_action(verb: Word, phrase: [Word], timer_count: Int) -> Action {
   proved require 1 <= timer_count <= sand.max_timers
   claim if succeeds {
@@ -179,7 +124,7 @@ fn parse_action(verb: Word, phrase: [Word], timer_count: Int) -> Action {
       }
 
       timers = parse_timers(operands, timer_count)
-      expect_names_linked(phrase, word => word.continues_a_list())
+      clarity.expect_clear_turn(phrase)
       :turn(timers)
     }
     "wait" => {
@@ -190,7 +135,7 @@ fn parse_action(verb: Word, phrase: [Word], timer_count: Int) -> Action {
         :wait
       }
 
-      expect_clear_wait(phrase, timer_count)
+      clarity.expect_clear_wait(phrase, timer_count)
       wait
     }
     "start" | "stop" => {
@@ -199,10 +144,6 @@ fn parse_action(verb: Word, phrase: [Word], timer_count: Int) -> Action {
     }
     else => fail not_a_verb(verb)
   }
-}
-
-spec fn times_named(timer: Timer, words: [Word]) -> Int {
-  words.count(word => letters[timer].equals_no_case_ascii(word.text))
 }
 
 fn expect_no_more(operands: [Word], after: Size) {
@@ -225,53 +166,13 @@ fn parse_wait(word: Word, phrase: [Word], timer_count: Int) -> Action {
     return :wait_for(parse_timer(word, timer_count))
   }
 
-  // "wait for 4" and "wait for the 4:00 timer" may name a timer, and "wait until 4:00" a time on
-  // the clock. To take any of them as a length of time could fail a valid answer.
-  is_length = word.text.has(':')
-    and phrase.all(other => not other.is_filler() or other.text is "for" | "and" | "then")
-  if is_length and times.parse(word.text) is some(time) { return :wait_time(time) }
+  if clarity.is_plainly_a_length(word, phrase) and times.parse(word.text) is some(time) {
+    return :wait_time(time)
+  }
+
   fail word.unreadable(
     "wait for a timer's letter or a length of time, as in: wait for A, or: wait 4:00"
   )
-}
-
-fn expect_clear_wait(phrase: [Word], timer_count: Int) {
-  if unnamed_timer(phrase, timer_count) is some(word) {
-    fail word.unreadable("say which timer to wait for, as in: wait for A, or just: wait")
-  }
-
-  // "Wait. Then B runs out" is a wait for B, but "wait, then B" may mean to turn it.
-  is_said_to_run_out = phrase.any(word => word.text == "runs")
-  expect_names_linked(phrase, word => {
-    word.text is "for" | "until" | "out" | "the" | "timer"
-      or (word.text is "and" | "then" and is_said_to_run_out)
-  })
-}
-
-// Fails if a word that isn't a link comes before a name, which may then be no part of this step.
-fn expect_names_linked(phrase: [Word], is_link: fn(Word) -> Bool) {
-  last = phrase.find_last_where(word => not word.is_filler()) else return
-  word = phrase[..last].first_where(word => word.is_filler() and not is_link(word)) else return
-  fail word.unreadable(
-    "\"{word.text}\" leaves it unclear what to do with \"{phrase[last].text}\". "
-      + "Give it a step of its own, as in: turn A, or: wait for A"
-  )
-}
-
-// Returns a word of a wait that speaks of some timer without giving its letter.
-fn unnamed_timer(phrase: [Word], timer_count: Int) -> Word? {
-  if timer_count == 1 and phrase.any(word => word.text == "timer") { return none }
-
-  name_at = phrase.find_where(word => not word.is_filler())
-    else return phrase.first_where(word => word.calls_for_a_name())
-
-  // One "timer" may go with the letter, as in "timer A" or "the A timer".
-  label_at = if phrase.get(name_at - 1)?.text is some("timer") { name_at - 1 } else { name_at + 1 }
-  for at, word in phrase {
-    if word.text == "timers" or (word.text == "timer" and at != label_at) { return word }
-  }
-
-  none
 }
 
 fn parse_timers(names: [Word], timer_count: Int) -> List<Timer> {
@@ -312,4 +213,20 @@ fn parse_timer(word: Word, timer_count: Int) -> Timer {
   names = letters[..timer_count]
   names.find_where(letter => letter.equals_no_case_ascii(word.text))
     else fail word.unreadable("expected a timer ({names.join(", ")}), but found \"{word.text}\"")
+}
+
+spec fn said(words: [Word], timer_count: Int) -> List<Term> {
+  words.flat_map(word => meaning(word.text, timer_count))
+}
+
+proof fn says_its_texts(words: [Word], timer_count: Int) {
+  claim said(words, timer_count) == wording.terms_in(texts(words), timer_count)
+}
+
+proof fn fillers_say_nothing(words: [Word], timer_count: Int) {
+  claim said(words.filter(word => not word.is_filler()), timer_count) == said(words, timer_count)
+}
+
+spec fn times_named(timer: Timer, words: [Word]) -> Int {
+  words.count(word => letters[timer].equals_no_case_ascii(word.text))
 }

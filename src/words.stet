@@ -86,12 +86,26 @@ pub fn Word.means_every_timer(self, timer_count: Int) -> Bool {
   @text == "all" or (@text == "both" and timer_count == 2)
 }
 
+// The rest of this file has the kinds of filler word, which clarity.stet tells apart.
+
+pub fn Word.joins_steps(self) -> Bool { @text is "and" | "then" }
+
+pub fn Word.speaks_of_a_timer(self) -> Bool { @text is "timer" | "timers" }
+
 pub fn Word.belongs_to_wait(self) -> Bool { @text is "until" | "run" | "runs" | "out" }
 
+// As in "turn the A timer over and then B".
 pub fn Word.continues_a_list(self) -> Bool {
-  @text is "and" | "then" | "the" | "timer" | "timers" | "over"
+  @text is "the" | "over" or @joins_steps() or @speaks_of_a_timer()
 }
 
+// As in "wait for the timer B", or "wait out B".
+pub fn Word.links_wait_to_name(self) -> Bool { @text is "for" | "until" | "out" | "the" | "timer" }
+
+// As in "wait for", which leaves the reader asking "for what?"
 pub fn Word.calls_for_a_name(self) -> Bool {
-  @text is "for" | "timer" | "timers" or @belongs_to_wait()
+  @text == "for" or @speaks_of_a_timer() or @belongs_to_wait()
 }
+
+// As in "wait for 4:00 and then stop".
+pub fn Word.goes_with_a_length(self) -> Bool { @text == "for" or @joins_steps() }
