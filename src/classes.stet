@@ -14,6 +14,9 @@ pub data Pupil {
 
 const digits = ascii_set("0123456789")
 
+// "name:", or "puzzle N:" with the digits of its number.
+type Heading = name | puzzle([u8])
+
 type Line =
   | name(Text)
   | puzzle(Int, Text)  // its number, and what follows the colon
@@ -152,17 +155,21 @@ fn classify(line: Str) -> Line {
   body = plain.trim_start()
   if has_later_heading(body) { return :stray_heading }
 
-  (label, _) = body.cut(':')
-  if not label.starts_with("name") and not label.starts_with("puzzle") {
+  if not body.starts_with("name") and not body.starts_with("puzzle") {
     return if body.is_empty() or is_comment(body) { :blank } else { :writing }
   }
 
+  // What follows the colon comes from the line as it was written, since a name keeps its capitals
+  // and its unseen characters.
   (_, some(rest)) = line.cut(':') else return :bad_heading
-  if label == "name" { return :name(without_tabs(unicode.trim(rest))) }
-
-  numeral = label.strip_prefix("puzzle ") else return :bad_heading
-  number = numeral.parse_digits(10) else return :bad_heading
-  :puzzle(number, rest)
+  heading = leading_heading(body) else return :bad_heading
+  match heading {
+    :name => :name(without_tabs(unicode.trim(rest)))
+    :puzzle(numeral) => {
+      number = numeral.parse_digits(10) else return :bad_heading
+      :puzzle(number, rest)
+    }
+  }
 }
 
 // Says whether "name:" or "puzzle N:" comes anywhere but at the very beginning.
@@ -170,16 +177,19 @@ fn has_later_heading(text: [u8]) -> Bool {
   claim result == any at in 1..text.size { has_heading_at(text, at) }
 
   for at in 1..text.size {
-    if begins_with_heading(text[at..]) { return true }
+    if leading_heading(text[at..]) is not none { return true }
   }
 
   false
 }
 
-fn begins_with_heading(text: [u8]) -> Bool {
-  rest = text.strip_prefix("puzzle ") else return text.starts_with("name:")
+// Returns the heading that a text begins with, given that it's in lower case and has plain spaces.
+fn leading_heading(text: [u8]) -> Heading? {
+  if text.starts_with("name:") { return :name }
+
+  rest = try text.strip_prefix("puzzle ")
   end = rest.skip(0, digits)
-  end > 0 and rest.get(end) is some(':')
+  if end > 0 and rest.get(end) is some(':') { :puzzle(rest[..end]) } else { none }
 }
 
 // A name that's pasted from a spreadsheet has tabs between its words.
