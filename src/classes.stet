@@ -2,7 +2,7 @@
 import unicode
 import ./characters
 import ./wording
-import ./words { Unreadable, split_words, step_number, texts }
+import ./words { Unreadable, is_comment, split_words, step_number, texts }
 
 // What a pupil wrote for one puzzle, from the colon of its heading up to the next heading.
 pub data Answer { line_number: Int, text: Text }
@@ -194,9 +194,6 @@ fn leading_heading(text: [u8]) -> Heading? {
 
 // A name that's pasted from a spreadsheet has tabs between its words.
 pub fn without_tabs(name: Str) -> Text { name.replace("\t", " ") }
-
-// As in an answer, "#1" may be the number of a step.
-fn is_comment(text: Str) -> Bool { text.starts_with("#") and text.get(1) is not some('0'..='9') }
 
 // Says whether a line has gone to the pupil whose name was last given.
 spec fn is_kept(lines: [Str], at: Int, pupils: [Pupil]) -> Bool {

@@ -30,11 +30,10 @@ pub fn split_words(lines: [Str]) -> List<Word> {
 fn add_words(edit words: List<Word>, line: Str, line_number: Int) {
   claim texts(words) == texts(old words) + wording.words_on(line)
 
-  (before_comment, comment) = line.cut('#')
-  body = cut_step_number(before_comment).1.lower_ascii()
+  hash = line.find_or_end('#')
+  body = cut_step_number(line[..hash]).1.lower_ascii()
   parts = body.bytes.split_where(byte => separators.has(byte))
-  prove before_comment == line[..line.find_or_end('#')]
-  prove body == wording.after_number(line[..line.find_or_end('#')]).lower_ascii()
+  prove body == wording.after_number(line[..hash]).lower_ascii()
   for done, part in parts {
     invariant texts(words) == texts(old words) + parts[..done].filter(part => part.size > 0)
 
@@ -43,8 +42,15 @@ fn add_words(edit words: List<Word>, line: Str, line_number: Int) {
     words.push(Word { text, line_number })
   }
 
-  // "#2" may not be a comment. Its "#" is kept, to be refused in order with other unclear wording.
-  if comment?.bytes.first() is some('0'..='9') { words.push(Word { text: "#", line_number }) }
+  // A "#" that begins no comment is kept, to be refused in order with other unclear wording.
+  if hash < line.size and not is_comment(line[hash..]) {
+    words.push(Word { text: "#", line_number })
+  }
+}
+
+// A comment begins with "#", but "#2" may be the number of a step or of a timer.
+pub fn is_comment(text: [u8]) -> Bool {
+  text.starts_with("#") and text.get(1) is not some('0'..='9')
 }
 
 pub fn step_number(line: Str) -> u64? {
