@@ -7,6 +7,10 @@ import ./words { Unreadable, is_comment, split_words, step_number, texts }
 // What a pupil wrote for one puzzle, from the colon of its heading up to the next heading.
 pub data Answer { line_number: Int, text: Text }
 
+// Turns a line number within an answer into the class file's. The answer's line 1 is the rest of
+// its heading's line.
+pub fn Answer.line_in_file(self, line_in_answer: Int) -> Int { @line_number + line_in_answer - 1 }
+
 pub data Pupil {
   name: Text,
   answers: Map<Int, Answer>,  // by the puzzle's number
@@ -25,8 +29,8 @@ type Line =
   | blank          // or just a comment
   | writing
 
-// Reads the pupils in order, for a sheet of this many puzzles, or fails at the first mistake. The
-// answers are only set apart here, so one that can't be read is no mistake in the file.
+// Reads the pupils in order, for a sheet of this many puzzles, or fails at the first mistake. Of
+// an answer it checks only the first step number, so one that can't be read is no mistake here.
 pub fn parse(text: Str, puzzle_count: Int) -> List<Pupil> {
   spec written = wording.lines_in(text)
 
@@ -51,6 +55,7 @@ pub fn parse(text: Str, puzzle_count: Int) -> List<Pupil> {
     }
   }
 
+  // The spaces stay as they were written, since those in a name are part of it.
   plain = characters.with_plain_endings(text)
   lines = plain.lines()
 
@@ -80,7 +85,9 @@ pub fn parse(text: Str, puzzle_count: Int) -> List<Pupil> {
         edit pupil =
           pupils.last() else fail mistake(line_number, "a name has to come first, as in: Name: Ada")
         answer = Answer { line_number, text: up_to_next_heading(first_line, lines[at + 1..]) }
-        pupil.add(number, answer, puzzle_count)
+        pupil.expect_can_answer(number, puzzle_count, line_number)
+        answer.expect_numbered_from_one()
+        pupil.answers[number] = answer
         proof adding_an_answer(lines, at, earlier, pupils, number, puzzle_count)
         is_in_answer = true
       }
@@ -101,26 +108,27 @@ pub fn parse(text: Str, puzzle_count: Int) -> List<Pupil> {
   pupils
 }
 
-fn Pupil.add(edit self, number: Int, take answer: Answer, puzzle_count: Int) {
+// Fails unless the puzzle is on the sheet, and the pupil has yet to answer it.
+fn Pupil.expect_can_answer(self, number: Int, puzzle_count: Int, line_number: Int) {
   if not (1 <= number <= puzzle_count) {
     puzzles = puzzle_count.with_noun("puzzle", "puzzles")
-    fail mistake(answer.line_number, "puzzle {number} isn't on the sheet, which has {puzzles}")
+    fail mistake(line_number, "puzzle {number} isn't on the sheet, which has {puzzles}")
   }
 
   if @answers.has(number) {
-    fail mistake(answer.line_number, "\"{@name}\" has already answered puzzle {number}")
+    fail mistake(line_number, "\"{@name}\" has already answered puzzle {number}")
   }
+}
 
-  // The sheet numbers its puzzles as a pupil numbers steps, so this may be another puzzle's answer.
-  if misnumbered_line(answer.text) is some(line_number) {
-    fail mistake(
-      answer.line_number + line_number - 1,
-      "an answer's step numbers have to begin with 1, before any step. "
-        + "If this begins another puzzle, head it as in: Puzzle 2:",
-    )
-  }
-
-  @answers[number] = answer
+// The sheet numbers its puzzles as a pupil numbers steps, so a step number that's out of place may
+// begin another puzzle's answer.
+fn Answer.expect_numbered_from_one(self) {
+  line_number = misnumbered_line(@text) else return
+  fail mistake(
+    @line_in_file(line_number),
+    "an answer's step numbers have to begin with 1, before any step. "
+      + "If this begins another puzzle, head it as in: Puzzle 2:",
+  )
 }
 
 // Returns the line of an answer's first step number, unless that's a 1 that comes before every

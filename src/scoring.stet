@@ -65,7 +65,7 @@ fn score(answer: Answer, solved: Solved) -> Score {
   claim result.is_fair(answer.text, solved.puzzle)
 
   actions = answers.parse(answer.text, solved.puzzle.lengths.size) catch e {
-    return :not_marked(Unreadable { ..e, line_number: answer.line_number + e.line_number - 1 })
+    return :not_marked(Unreadable { ..e, line_number: answer.line_in_file(e.line_number) })
   }
 
   if actions.is_empty() { return :no_answer }
