@@ -24,17 +24,21 @@ type Count = Int where it >= 1, "must be at least 1"
 
 // Sets and marks sand timer puzzles. Give one to three timers, such as 4 or 2:30.
 type Command =
-  | explore(timers: Lengths, Explore)      // list the durations that can be measured
-  | worksheet(timers: Lengths, Worksheet)  // print puzzles, graded by the turns that they need
-  | mark(timers: Lengths, Mark)            // replay a written answer, and say whether it's correct
-  | score(timers: Lengths, Score)          // mark a whole class's answers to a worksheet
+  // list the durations that can be measured
+  | explore(timers: Lengths, ExploreOptions)
+  // print puzzles, graded by the turns that they need
+  | worksheet(timers: Lengths, WorksheetOptions)
+  // replay a written answer, and say whether it's correct
+  | mark(timers: Lengths, MarkOptions)
+  // mark a whole class's answers to a worksheet
+  | score(timers: Lengths, ScoreOptions)
 
-data Explore {
+data ExploreOptions {
   moves: MoveLimit,   // the most moments at which timers may be turned
   max_turns: Count?,  // search up to this many turns, however much memory that takes
 }
 
-data Worksheet {
+data WorksheetOptions {
   moves: MoveLimit,  // the most moments at which timers may be turned
   puzzles: Count = default_puzzles,  // how many puzzles to set
   max_turns: Count = default_max_turns,  // the most turns that a puzzle may need
@@ -42,13 +46,13 @@ data Worksheet {
   key: Bool,  // print the answers to that same worksheet
 }
 
-data Mark {
+data MarkOptions {
   moves: MoveLimit,   // the most moments at which timers may be turned
   target: Time,       // the duration to measure
   answer: cli.File?,  // the written answer (default: standard input)
 }
 
-data Score {
+data ScoreOptions {
   moves: MoveLimit,  // the most moments at which timers may be turned
   puzzles: Count = default_puzzles,  // how many puzzles the worksheet was to set
   max_turns: Count = default_max_turns,  // the most turns that a puzzle may need
@@ -58,20 +62,20 @@ data Score {
 }
 
 Command is cli.Cli
-Explore is cli.Cli { moves as "-m --moves N", max_turns as "--max-turns N" }
+ExploreOptions is cli.Cli { moves as "-m --moves N", max_turns as "--max-turns N" }
 
-Worksheet is cli.Cli {
+WorksheetOptions is cli.Cli {
   moves as "-m --moves N",
   puzzles as "-n --puzzles N",
   max_turns as "--max-turns N",
   extra as "--extra TIME"
 }
 
-Mark is cli.Cli {
+MarkOptions is cli.Cli {
   moves as "-m --moves N", target as "-t --target TIME", answer as "-a --answer FILE"
 }
 
-Score is cli.Cli {
+ScoreOptions is cli.Cli {
   moves as "-m --moves N",
   puzzles as "-n --puzzles N",
   max_turns as "--max-turns N",
@@ -115,7 +119,7 @@ fn read_command() -> Command {
   command
 }
 
-fn explore(lengths: Lengths, options: Explore) -> Outcome {
+fn explore(lengths: Lengths, options: ExploreOptions) -> Outcome {
   claim before pages.duration_list(listed) {
     listed.visits.lengths == lengths and listed.visits.move_limit == options.moves
   }
@@ -132,7 +136,7 @@ fn explore(lengths: Lengths, options: Explore) -> Outcome {
   outcome
 }
 
-fn worksheet(lengths: Lengths, options: Worksheet) -> Outcome {
+fn worksheet(lengths: Lengths, options: WorksheetOptions) -> Outcome {
   // The puzzles were graded and solved for the timers and the limit that head the sheet.
   claim before pages.worksheet(timers, move_limit, listed, _) {
     timers == lengths and move_limit == options.moves and every solved in listed {
@@ -204,13 +208,12 @@ fn set_puzzles(
 
   picked = worksheets.choose(search, count)
   if picked.size < count {
-    Log.line("sandtimer: these limits allow only {picked.size} of the {count} puzzles")
+    tell("these limits allow only {picked.size} of the {count} puzzles")
   }
 
   target = extra else return picked
   if picked.any(solved => solved.puzzle.target == target) {
-    note = "{target} is already on the sheet, so --extra adds nothing"
-    Log.line("sandtimer: {system.unquoted_line(note)}")
+    tell("{target} is already on the sheet, so --extra adds nothing")
     return picked
   }
 
@@ -251,7 +254,7 @@ fn find_extra(take search: Search, target: Time) -> Solved {
   }
 }
 
-fn mark(lengths: Lengths, options: Mark) -> Outcome {
+fn mark(lengths: Lengths, options: MarkOptions) -> Outcome {
   // An answer is right or wrong only if it was read, and then just as the rules have it.
   claim if result is :success | :wrong_answer {
     any answers.parse(_, timer_count) returned answer {
@@ -288,7 +291,7 @@ fn mark(lengths: Lengths, options: Mark) -> Outcome {
   print(pages.marked_answer(puzzle, actions, replay), outcome)
 }
 
-fn score(lengths: Lengths, options: Score) -> Outcome {
+fn score(lengths: Lengths, options: ScoreOptions) -> Outcome {
   // The sheet is set with just the timers and options that were given.
   claim before set_puzzles(timers, move_limit, count, max_turns, extra) {
     timers == lengths
@@ -372,6 +375,9 @@ fn print(page: Str, outcome: Outcome) -> Outcome {
 }
 
 fn complain(outcome: Outcome, message: Str) -> Outcome {
-  Log.line("sandtimer: {system.unquoted_line(message)}")
+  tell(message)
   outcome
 }
+
+// Prints a line on standard error.
+fn tell(message: Str) { Log.line("sandtimer: {system.unquoted_line(message)}") }
