@@ -2,25 +2,19 @@
 import cli
 import io
 import system
-import ./answers { Action }
+import ./answers
 import ./classes
 import ./marking { MoveLimit, Puzzle }
 import ./pages
 import ./rules
 import ./sand { Lengths }
 import ./scoring { Card }
-import ./search { Search }
+import ./search { Search, comfortable_visits }
 import ./times { Time }
-import ./worksheets { Solved }
-
-// With three awkward timers, each further turn more than doubles the search. Unless it's told how
-// far to go, a search stops once it's this large, and doesn't use up the machine's memory.
-const comfortable_visits = 3_000_000
+import ./worksheets { Count, NoSheet, SheetOptions, set_puzzles }
 
 const default_puzzles = 10
 const default_max_turns = 7
-
-type Count = Int where it >= 1, "must be at least 1"
 
 // Sets and marks sand timer puzzles. Give one to three timers, such as 4 or 2:30.
 type Command =
@@ -84,6 +78,21 @@ ScoreOptions is cli.Cli {
   pupil as "--pupil NAME"
 }
 
+// The two commands each declare a sheet's options, since --help describes them differently.
+fn WorksheetOptions.sheet(self) -> SheetOptions {
+  claim result.moves == @moves and result.puzzles == @puzzles
+  claim result.max_turns == @max_turns and result.extra == @extra
+
+  SheetOptions { moves: @moves, puzzles: @puzzles, max_turns: @max_turns, extra: @extra }
+}
+
+fn ScoreOptions.sheet(self) -> SheetOptions {
+  claim result.moves == @moves and result.puzzles == @puzzles
+  claim result.max_turns == @max_turns and result.extra == @extra
+
+  SheetOptions { moves: @moves, puzzles: @puzzles, max_turns: @max_turns, extra: @extra }
+}
+
 table Outcome  | exit_code: u8 {
   success      | 0
   wrong_answer | 1
@@ -92,9 +101,6 @@ table Outcome  | exit_code: u8 {
   cut_short    | 4
   not_marked   | 5
 }
-
-// Why there can be no sheet with the extra puzzle that was asked for.
-data NoSheet { outcome: Outcome, message: Text }
 
 fn main() -> u8 {
   command = read_command() catch e { return cli.report(e) }
@@ -146,112 +152,14 @@ fn worksheet(lengths: Lengths, options: WorksheetOptions) -> Outcome {
 
   // What's printed is the sheet for just the options that were given, as in `score`.
   claim before pages.worksheet(_, _, listed, _) {
-    any set_puzzles(_, _, count, max_turns, extra) returned sheet {
-      count == options.puzzles
-        and max_turns == options.max_turns
-        and extra == options.extra
-        and identical(listed, sheet)
+    any set_puzzles(_, asked, _) returned sheet {
+      asked == options.sheet() and identical(listed, sheet)
     }
   }
 
-  puzzles = set_puzzles(
-    lengths, options.moves, options.puzzles, options.max_turns, options.extra,
-  ) catch e {
-    return complain(e.outcome, e.message)
-  }
+  puzzles = set_puzzles(lengths, options.sheet(), tell) catch e { return refuse_sheet(e) }
 
   print(pages.worksheet(lengths, options.moves, puzzles, options.key), :success)
-}
-
-// Both `worksheet` and `score` get their sheet here, so that a puzzle has the same number in each.
-fn set_puzzles(
-  lengths: Lengths,
-  move_limit: MoveLimit,
-  count: Count,
-  max_turns: Count,
-  extra: Time?,
-) -> List<Solved> {
-  claim if succeeds {
-    every solved in result {
-      solved.puzzle.lengths == lengths and solved.puzzle.move_limit == move_limit
-    }
-  }
-
-  claim if succeeds {
-    worksheets.has_no_repeats(result) and every solved in result { solved.has_right_key() }
-  }
-
-  // Whatever `extra` is, the puzzles are picked from a search that has gone just to `max_turns`.
-  claim before worksheets.choose(searched, wanted) {
-    wanted == count
-      and Search.look_for never called
-      and (searched.turns_tried == max_turns
-        or (searched.turns_tried < max_turns and searched.is_finished()))
-  }
-
-  // The sheet has every puzzle that was picked, and the extra one, and no other.
-  claim if succeeds {
-    any worksheets.choose(_) returned chosen {
-      (every solved in chosen { result.has(solved) })
-        and every solved in result { chosen.has(solved) or extra == solved.puzzle.target }
-    }
-  }
-
-  claim if succeeds and extra is some(time) {
-    any solved in result { solved.puzzle.target == time }
-  }
-
-  claim if extra is none { succeeds }
-
-  var search = Search.new(lengths, move_limit)
-  search.run(max_turns, max_visits: none)
-
-  picked = worksheets.choose(search, count)
-  if picked.size < count {
-    tell("these limits allow only {picked.size} of the {count} puzzles")
-  }
-
-  target = extra else return picked
-  if picked.any(solved => solved.puzzle.target == target) {
-    tell("{target} is already on the sheet, so --extra adds nothing")
-    return picked
-  }
-
-  // The search only goes past `max_turns` now, since that would have changed what was picked.
-  worksheets.easiest_first(picked + [find_extra(search, target)])
-}
-
-fn find_extra(take search: Search, target: Time) -> Solved {
-  spec puzzle = Puzzle {
-    lengths: (old search).visits.lengths,
-    move_limit: (old search).visits.move_limit,
-    target,
-  }
-
-  claim if succeeds { result.puzzle == puzzle and result.has_right_key() }
-
-  // A time that can be measured is never called impossible.
-  claim if fails NoSheet { outcome: :bad_input, .. } {
-    every answer: List<Action> { not rules.is_valid(answer, puzzle) }
-  }
-
-  search.look_for(target, comfortable_visits)
-  if worksheets.solve(search, target) is some(solved) { return solved }
-
-  if search.is_finished() {
-    moves = search.visits.move_limit.with_noun("move", "moves")
-    fail NoSheet {
-      outcome: :bad_input,
-      message: "--extra {target} can't be measured with these timers in at most {moves}",
-    }
-  }
-
-  turns = search.turns_tried.with_noun("turn", "turns")
-  fail NoSheet {
-    outcome: :cut_short,
-    message: "the search grew large, and --extra {target} can't be measured in up to {turns}. "
-      + "To go further, raise --max-turns",
-  }
 }
 
 fn mark(lengths: Lengths, options: MarkOptions) -> Outcome {
@@ -293,13 +201,7 @@ fn mark(lengths: Lengths, options: MarkOptions) -> Outcome {
 
 fn score(lengths: Lengths, options: ScoreOptions) -> Outcome {
   // The sheet is set with just the timers and options that were given.
-  claim before set_puzzles(timers, move_limit, count, max_turns, extra) {
-    timers == lengths
-      and move_limit == options.moves
-      and count == options.puzzles
-      and max_turns == options.max_turns
-      and extra == options.extra
-  }
+  claim before set_puzzles(timers, asked, _) { timers == lengths and asked == options.sheet() }
 
   // What's marked is the very text that the teacher gave.
   claim before classes.parse(text, puzzle_count) {
@@ -336,11 +238,7 @@ fn score(lengths: Lengths, options: ScoreOptions) -> Outcome {
     return complain(:bad_input, "{e}")
   }
 
-  sheet = set_puzzles(
-    lengths, options.moves, options.puzzles, options.max_turns, options.extra,
-  ) catch e {
-    return complain(e.outcome, e.message)
-  }
+  sheet = set_puzzles(lengths, options.sheet(), tell) catch e { return refuse_sheet(e) }
 
   pupils = classes.parse(written.utf8_lossy(), sheet.size) catch e {
     return complain(:bad_input, "line {e.line_number} of the class file: {e.reason}")
@@ -360,6 +258,29 @@ fn score(lengths: Lengths, options: ScoreOptions) -> Outcome {
 
   cards = pupils.map(pupil => scoring.card(pupil, sheet))
   print(pages.class_scores(lengths, options.moves, sheet, cards), outcome_of(cards))
+}
+
+fn refuse_sheet(reason: NoSheet) -> Outcome {
+  // A search that gave up is never reported as a time that can't be measured.
+  claim (result is :bad_input) == (reason is :impossible(_, _))
+
+  match reason {
+    :impossible(target, move_limit) => {
+      moves = move_limit.with_noun("move", "moves")
+      complain(
+        :bad_input,
+        "--extra {target} can't be measured with these timers in at most {moves}",
+      )
+    }
+    :gave_up(target, turns_tried) => {
+      turns = turns_tried.with_noun("turn", "turns")
+      complain(
+        :cut_short,
+        "the search grew large, and --extra {target} can't be measured in up to {turns}. "
+          + "To go further, raise --max-turns",
+      )
+    }
+  }
 }
 
 fn outcome_of(printed: [Card]) -> Outcome {

@@ -9,6 +9,10 @@ import ./sand { Lengths, max_timers }
 import ./times { Seconds, Time }
 import ./visits { Visits, is_reached, stays_tried }
 
+// With three awkward timers, each further turn more than doubles the search. Unless it's told how
+// far to go, a search stops once it's this large, and doesn't use up the machine's memory.
+pub const comfortable_visits = 3_000_000
+
 pub type Search {
   pub readonly visits: Visits,
   pub readonly turns_tried: Int,

@@ -1,11 +1,21 @@
-// Chooses a worksheet's puzzles from what a search has found.
+// Sets a worksheet: searches for puzzles, chooses among them and checks their keys.
 import ./answers { Action }
-import ./marking { Puzzle }
+import ./marking { MoveLimit, Puzzle }
 import ./plans
 import ./rules { is_valid, turns_written }
-import ./sand { Sand }
-import ./search { Search }
+import ./sand { Lengths, Sand }
+import ./search { Search, comfortable_visits }
 import ./times { Time }
+
+pub type Count = Int where it >= 1, "must be at least 1"
+
+// Besides the timers, these are all that decide which puzzles a sheet has.
+pub data SheetOptions { moves: MoveLimit, puzzles: Count, max_turns: Count, extra: Time? }
+
+// Why there can be no sheet with the extra puzzle that was asked for.
+pub type NoSheet =
+  | impossible(target: Time, move_limit: MoveLimit)
+  | gave_up(target: Time, turns_tried: Int)  // since the search grew large
 
 // A puzzle and its key. The fields are read-only, so that `check` is the only way to make one.
 pub type Solved {
@@ -22,7 +32,7 @@ pub type Solved {
   claim rules.needs_turns(@puzzle, @turns)
 
 // Says whether `mark` would read the key, and find it correct in the stated turns.
-pub spec fn Solved.has_right_key(self) -> Bool {
+spec fn Solved.has_right_key(self) -> Bool {
   answers.parse(@key, @puzzle.lengths.size) returns answer
     and is_valid(answer, @puzzle)
     and turns_written(answer) == @turns
@@ -35,8 +45,82 @@ spec fn is_fairly_graded(search: Search, solved: Solved) -> Bool {
     and search.needs_turns(solved.puzzle.target.seconds, solved.turns)
 }
 
-pub spec fn has_no_repeats(puzzles: [Solved]) -> Bool {
+spec fn has_no_repeats(puzzles: [Solved]) -> Bool {
   puzzles.all_distinct(solved => solved.puzzle.target.seconds)
+}
+
+// Both `worksheet` and `score` get their sheet here, so that a puzzle has the same number in each.
+// `note` is told if the sheet falls short of what was asked for.
+pub fn set_puzzles(lengths: Lengths, options: SheetOptions, note: fn(Str)) -> List<Solved> {
+  claim if succeeds {
+    every solved in result {
+      solved.puzzle.lengths == lengths and solved.puzzle.move_limit == options.moves
+    }
+  }
+
+  claim if succeeds {
+    has_no_repeats(result) and every solved in result { solved.has_right_key() }
+  }
+
+  // Whatever `extra` is, the puzzles are picked from a search that has gone just to `max_turns`.
+  claim before choose(searched, wanted) {
+    wanted == options.puzzles
+      and Search.look_for never called
+      and (searched.turns_tried == options.max_turns
+        or (searched.turns_tried < options.max_turns and searched.is_finished()))
+  }
+
+  // The sheet has every puzzle that was picked, and the extra one, and no other.
+  claim if succeeds {
+    any choose(_) returned chosen {
+      (every solved in chosen { result.has(solved) })
+        and every solved in result { chosen.has(solved) or options.extra == solved.puzzle.target }
+    }
+  }
+
+  claim if succeeds and options.extra is some(time) {
+    any solved in result { solved.puzzle.target == time }
+  }
+
+  claim if options.extra is none { succeeds }
+
+  var search = Search.new(lengths, options.moves)
+  search.run(options.max_turns, max_visits: none)
+
+  picked = choose(search, options.puzzles)
+  if picked.size < options.puzzles {
+    note("these limits allow only {picked.size} of the {options.puzzles} puzzles")
+  }
+
+  target = options.extra else return picked
+  if picked.any(solved => solved.puzzle.target == target) {
+    note("{target} is already on the sheet, so --extra adds nothing")
+    return picked
+  }
+
+  // The search only goes past `max_turns` now, since that would have changed what was picked.
+  easiest_first(picked + [find_extra(search, target)])
+}
+
+fn find_extra(take search: Search, target: Time) -> Solved {
+  spec puzzle = Puzzle {
+    lengths: (old search).visits.lengths,
+    move_limit: (old search).visits.move_limit,
+    target,
+  }
+
+  claim if succeeds { result.puzzle == puzzle and result.has_right_key() }
+
+  // A time that can be measured is never called impossible.
+  claim if fails NoSheet.impossible(_, _) {
+    every answer: List<Action> { not rules.is_valid(answer, puzzle) }
+  }
+
+  search.look_for(target, comfortable_visits)
+  if solve(search, target) is some(solved) { return solved }
+
+  if search.is_finished() { fail NoSheet.impossible(target, search.visits.move_limit) }
+  fail NoSheet.gave_up(target, search.turns_tried)
 }
 
 // Returns `count` puzzles, or all that there are, with the easiest first.
@@ -65,7 +149,7 @@ pub fn choose(search: Search, count: Int) -> List<Solved> {
 
 // Returns the puzzle of measuring `target`, with the key that `choose` would give it, or none if
 // the search hasn't measured that.
-pub fn solve(search: Search, target: Time) -> Solved? {
+fn solve(search: Search, target: Time) -> Solved? {
   claim if result is some(solved) {
     solved.puzzle.target == target and is_fairly_graded(search, solved) and solved.has_right_key()
   }
@@ -83,7 +167,7 @@ pub fn solve(search: Search, target: Time) -> Solved? {
 }
 
 // Puts puzzles in the order that a sheet numbers them.
-pub fn easiest_first(take puzzles: List<Solved>) -> List<Solved> {
+fn easiest_first(take puzzles: List<Solved>) -> List<Solved> {
   puzzles.sorted_by(solved => (solved.turns, solved.puzzle.target.seconds))
 }
 
