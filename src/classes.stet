@@ -193,9 +193,10 @@ fn has_later_heading(text: [u8]) -> Bool {
 
 // Returns the heading that a text begins with, given that it's in lower case and has plain spaces.
 fn leading_heading(text: [u8]) -> Heading? {
-  if text.starts_with("name:") { return :name }
+  rest = text.strip_prefix("puzzle ") else {
+    return if text.starts_with("name:") { :name } else { none }
+  }
 
-  rest = try text.strip_prefix("puzzle ")
   end = rest.skip(0, digits)
   if end > 0 and rest.get(end) is some(':') { :puzzle(rest[..end]) } else { none }
 }
