@@ -27,8 +27,6 @@
 15. No option that's given is silently replaced by another.
 
 ## Other rules
-- Every timer begins with all its sand in the bottom bulb, so setting it going costs a turn. Waiting
-  is free.
 - Turning takes no time, and a timer can't be paused on its side.
 - No timer or duration is longer than 999999:59, so that sums can't overflow.
 - Waiting for a timer that's already empty takes no time. A plain `wait` with nothing running is wrong.

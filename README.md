@@ -1,41 +1,171 @@
 # Sand Timer Puzzle Maker
 
-`sandtimer` sets and marks puzzles such as "measure nine minutes with a four-minute and a
-seven-minute glass". Build it with `stet release -o out/sandtimer`, and put out/ on your PATH.
+`sandtimer` is a command for a teacher who runs a logic club. It sets puzzles such as "measure nine
+minutes with a four-minute and a seven-minute glass", prints them as a worksheet with a key, and
+scores the answers that the class hands in. Any valid answer is accepted, even if it isn't the key's.
+
+It's proved that each puzzle can be solved within the move limit, in the turns that the sheet states
+and no fewer, and that an answer that's read is marked by the rules. Whether a pupil's words are read
+as they were meant is only tested, and so are the printed pages.
+[What's proved, and what's tested](#whats-proved-and-whats-tested) has the details.
+
+## A week of the club
+
+Build the program once, in this folder, and put it on your PATH.
+
+```sh
+stet release -o out/sandtimer
+export PATH="$PWD/out:$PATH"
+```
+
+**Print a sheet.** This one has three puzzles for timers of four and seven minutes, which the sheet
+calls A and B. An answer may take at most four moves, and the sheet explains what a move is.
+
+```sh
+sandtimer worksheet 4 7 --moves 4 --puzzles 3 > sheet.txt
+cat sheet.txt
+```
+
+```text
+SAND TIMER PUZZLES          Name: ______________________________
+
+Timers: A = 4:00, B = 7:00. At most 4 moves.
+
+Measure each time exactly, in as few turns as you can.
+
+- Every timer begins with its sand in the bottom bulb.
+- You may turn timers only at the start, or just as one runs out.
+  You may turn a timer that is still running.
+- Each timer that you turn over is one turn.
+  All the turns at one moment make one move. Waiting is free.
+- You may start timing at once, or later, as a timer runs out.
+
+Write your steps in order, with these words:
+  turn A       turn timer A over (you may name several timers)
+  wait for A   wait until timer A runs out
+  start, stop  start and stop timing
+
+Warm-up
+-------
+
+ 1. Measure 3:00. It can be done in 2 turns.
+
+    ____________________________________________________________________
+
+Steady
+------
+
+ 2. Measure 1:00. It can be done in 3 turns.
+
+    ____________________________________________________________________
+
+Tricky
+------
+
+ 3. Measure 9:00. It can be done in 5 turns.
+
+    ____________________________________________________________________
+
+    ____________________________________________________________________
+```
+
+**Print its key.** The same options always give the same sheet, so you only have to add `--key`.
+
+```sh
+sandtimer worksheet 4 7 --moves 4 --puzzles 3 --key > key.txt
+cat key.txt
+```
+
+```text
+SAND TIMER PUZZLES: KEY
+
+Timers: A = 4:00, B = 7:00. At most 4 moves.
+Each answer has the fewest turns. Other answers may be correct too.
+
+Warm-up
+-------
+
+ 1. Measure 3:00. It can be done in 2 turns.
+    turn A B, wait for A, start, wait for B, stop
+
+Steady
+------
+
+ 2. Measure 1:00. It can be done in 3 turns.
+    turn A B, wait for A, turn A, wait for B, start, wait for A, stop
+
+Tricky
+------
+
+ 3. Measure 9:00. It can be done in 5 turns.
+    start, turn A B, wait for A, turn A, wait for B, turn B, wait for A,
+    turn B, wait for B, stop
+```
+
+**Type the answers into a class file.** Begin each pupil with `Name:`, and each answer with
+`Puzzle N:`. You can use any text editor, or this command.
+
+```sh
+cat > week1.txt <<'END'
+Name: Ada
+Puzzle 1: turn A B, wait, start, wait
+Puzzle 2: turn A B, wait, turn A, wait, start, turn B, wait for A
+Puzzle 3: turn A, wait, turn A, wait
+Name: Ben
+Puzzle 2: turn C
+Puzzle 1: turn both, wait for A,
+start, wait for B
+END
+```
+
+**Score the class.** Give `score` the same timers and options that set the sheet.
+
+```sh
+sandtimer score 4 7 --moves 4 --puzzles 3 --class week1.txt
+```
+
+```text
+Timers: A = 4:00, B = 7:00. At most 4 moves.
+
+Puzzle      1     2     3
+Measure  3:00  1:00  9:00  Out of 6
+Ada         2     1     0         3
+Ben         2     ?     -        2?
+Solved      2     1     0
+
+Ada, puzzle 2: Correct: 1:00 in 4 turns and 3 moves. It can be done in 3 turns.
+Ada, puzzle 3: Not correct: it measures 8:00, not 9:00.
+Ben, puzzle 2: Not marked: line 6: expected a timer (A, B), but found "c"
+```
+
+| Score | The answer |
+|-|-|
+| `2` | is correct, in the sheet's number of turns. |
+| `1` | is correct, in more turns. |
+| `0` | is wrong. |
+| `-` | is missing, or has no steps. |
+| `?` | would be refused by `mark`. The total has a `?` too, since it may yet rise. |
+
+"Solved" counts the correct answers. Ben has a `?` because he named a timer that isn't there. You
+can correct that line and score the class again, and add `--pupil Ben` for a page to hand back to him.
+
+That's the whole job. The rest of this page gives the finer rules, and two more commands: `mark`
+replays one answer, and `explore` lists what some timers can measure.
+
+## Timers, turns and moves
 
 Each command takes one to three timers, such as `4` or `2:30`, and a limit on moves. The timers are
-called A, B and C, in that order. A **turn** is one timer turned over, and a **move** is all the
-turns at one moment. Timers may be turned only at the start or when one runs out, and the timing may
-begin at any of those moments. An option that's given twice, in its long or short form, is refused.
+called A, B and C, in that order. An option that's given twice, in its long or short form, is refused.
 
-## Find what can be measured
+A **turn** is one timer turned over, and a **move** is all the turns at one moment. Waiting is free.
+Every timer begins with all its sand in the bottom bulb, so setting it going costs a turn. Timers may
+be turned only at the start or when one runs out, and the timing may begin at any of those moments.
 
-    $ sandtimer explore 4 7 --moves 4
-    Timers: A = 4:00, B = 7:00. At most 4 moves.
+## Worksheets
 
-     1 turn:  4:00   7:00
-    2 turns:  3:00   8:00  11:00  14:00
-    3 turns:  1:00  10:00  12:00  15:00  18:00  21:00
-    4 turns:  5:00   6:00  16:00  17:00  19:00  22:00  25:00  28:00
-    5 turns:  2:00   9:00  13:00  24:00
-
-    In all, 24 durations can be measured.
-
-The list covers durations up to 999999:59, and leaves out longer ones without saying so.
-
-Three awkward timers, such as 3:07, 5:13 and 11:29, take a few seconds at ten moves, and each further
-move nearly triples that. So a search stops once it's large (about a gigabyte), and says how many
-turns it covered. `--max-turns N` makes it go that far instead, whatever memory it takes. To search
-further, N has to exceed the turns that it covered.
-
-## Print a worksheet and its key
-
-    sandtimer worksheet 4 7 --moves 4 > sheet.txt
-    sandtimer worksheet 4 7 --moves 4 --key > key.txt
-
-A sheet has ten puzzles of up to seven turns, graded from Warm-up to Fiendish. `--puzzles N` and
-`--max-turns N` change those numbers, and here too the search goes that far whatever memory it takes.
-The same options always give the same sheet.
+By default, a sheet has ten puzzles of up to seven turns, graded from Warm-up to Fiendish.
+`--puzzles N` and `--max-turns N` change those numbers. The search goes as far as `--max-turns`,
+whatever memory that takes.
 
 `--extra TIME` adds a puzzle of your own choice, in its usual place in the order. This sheet has
 3:00 and 1:00, as it would without the option, and then the classic 9:00:
@@ -51,7 +181,44 @@ It has the key that it would have if it had been picked.
   printed. That leaves it open whether the time can be measured. To search further, `--max-turns` has
   to exceed the turns in the message, which may change the other puzzles.
 
-## Mark an answer
+## Class files and scores
+
+`score` needs the same timers, `--moves`, `--puzzles`, `--max-turns` and `--extra` as you gave
+`worksheet`. It can't tell which options the sheet had, so check its "Measure" row against the sheet.
+It reads the class file from `--class FILE`, or else from standard input.
+
+`--pupil NAME` prints a page to hand back in place of the table, with that pupil's points, all that
+`mark` prints for each answer, and the total. The name has to be exactly as it is in the file, except
+that in both places each tab inside a name is read as one space.
+
+A line that begins with "name" or "puzzle", in capitals or not and after any spaces, is a heading.
+`Name:` begins a pupil, whose name is the rest of that line, trimmed. `Puzzle N:` begins an answer,
+which runs to the next heading. Answers may come in any order. Outside a name, spaces and unseen
+characters are read as `mark` reads them.
+
+The whole file is refused if it has no pupils, or else, with the line of the first mistake, if it has:
+- a heading in any other form, or an empty name
+- `Name:` or `Puzzle N:`, in capitals or not, anywhere but as its line's heading, even inside a
+  comment, a name or a longer word. `# puzzle 2 was hard` is fine
+- exactly the same name twice, or the same puzzle twice for one pupil
+- a puzzle that isn't on the sheet, or that comes before any name
+- anything but blank lines and comments outside an answer
+- an answer whose first step number isn't 1, or comes after one of its steps. The sheet prints `2.`,
+  but an answer has to be headed `Puzzle 2:`
+
+Only an answer's first step number is checked. So if its steps begin with `1.`, a later answer that's
+headed just `2.` is still joined to it, with no warning.
+
+A line that doesn't begin with "name" or "puzzle" is no heading. That goes for `Pupil: Ben`, and for
+`Na me: Ben` with an unseen character in the gap. Below an answer, a would-be heading like that is
+read as part of the answer, which shows as `?`, and the later answers go to the pupil above.
+
+A class file should be UTF-8, or its names may be garbled. Names that only look alike are different,
+such as "Zoë" with its accent stored in two ways, or a name with and without an unseen character.
+
+## Marking one answer
+
+`mark` replays an answer, shows the sand in each bulb after every step, and says whether it's correct.
 
     $ echo 'turn A and B, wait for A, start, wait for B' | sandtimer mark 4 7 --moves 4 --target 3
     Measure 3:00.
@@ -66,7 +233,11 @@ It has the key that it would have if it had been picked.
 
     Correct: 3:00 in 2 turns and 1 move.
 
-`--answer FILE` reads the answer from a file. Its steps may be on one line or many.
+`--answer FILE` reads the answer from a file.
+
+## How an answer is read
+
+`mark` and `score` read an answer in the same way. Its steps may be on one line or many.
 
 | Step | Meaning |
 |-|-|
@@ -106,71 +277,27 @@ The program reads a few set words, not English, so other wording may not be read
 
 The replay's Action column shows how an answer was read, so look there if a mark surprises you.
 
-## Score a class
+## Finding what can be measured
 
-Give `score` the same timers, `--moves`, `--puzzles`, `--max-turns` and `--extra` as you gave
-`worksheet`, and a class file, by `--class FILE` or on standard input. `score` can't tell which options
-the sheet had, so check its "Measure" row against the sheet.
+`explore` lists each duration under the fewest turns that it takes.
 
-    $ cat week1.txt
-    Name: Ada
-    Puzzle 1: turn A B, wait, start, wait
-    Puzzle 2: turn A B, wait, turn A, wait, start, turn B, wait for A
-    Puzzle 3: turn A, wait, turn A, wait
-    Name: Ben
-    Puzzle 2: turn C
-    Puzzle 1: turn both, wait for A,
-    start, wait for B
-
-    $ sandtimer score 4 7 --moves 4 --puzzles 3 --class week1.txt
+    $ sandtimer explore 4 7 --moves 4
     Timers: A = 4:00, B = 7:00. At most 4 moves.
 
-    Puzzle      1     2     3
-    Measure  3:00  1:00  9:00  Out of 6
-    Ada         2     1     0         3
-    Ben         2     ?     -        2?
-    Solved      2     1     0
+     1 turn:  4:00   7:00
+    2 turns:  3:00   8:00  11:00  14:00
+    3 turns:  1:00  10:00  12:00  15:00  18:00  21:00
+    4 turns:  5:00   6:00  16:00  17:00  19:00  22:00  25:00  28:00
+    5 turns:  2:00   9:00  13:00  24:00
 
-    Ada, puzzle 2: Correct: 1:00 in 4 turns and 3 moves. It can be done in 3 turns.
-    Ada, puzzle 3: Not correct: it measures 8:00, not 9:00.
-    Ben, puzzle 2: Not marked: line 6: expected a timer (A, B), but found "c"
+    In all, 24 durations can be measured.
 
-| Score | The answer |
-|-|-|
-| `2` | is correct, in the sheet's number of turns. |
-| `1` | is correct, in more turns. |
-| `0` | is wrong. |
-| `-` | is missing, or has no steps. |
-| `?` | would be refused by `mark`. The total has a `?` too, since it may yet rise. |
+The list covers durations up to 999999:59, and leaves out longer ones without saying so.
 
-"Solved" counts the correct answers. `--pupil NAME` prints a page to hand back in place of the table,
-with that pupil's points, all that `mark` prints for each answer, and the total. The name has to be
-exactly as it is in the file, except that in both places each tab inside a name is read as one space.
-
-A line that begins with "name" or "puzzle", in capitals or not and after any spaces, is a heading.
-`Name:` begins a pupil, whose name is the rest of that line, trimmed. `Puzzle N:` begins an answer,
-which runs to the next heading. Answers may come in any order. Outside a name, spaces and unseen
-characters are read as `mark` reads them.
-
-The whole file is refused if it has no pupils, or else, with the line of the first mistake, if it has:
-- a heading in any other form, or an empty name
-- `Name:` or `Puzzle N:`, in capitals or not, anywhere but as its line's heading, even inside a
-  comment, a name or a longer word. `# puzzle 2 was hard` is fine
-- exactly the same name twice, or the same puzzle twice for one pupil
-- a puzzle that isn't on the sheet, or that comes before any name
-- anything but blank lines and comments outside an answer
-- an answer whose first step number isn't 1, or comes after one of its steps. The sheet prints `2.`,
-  but an answer has to be headed `Puzzle 2:`
-
-Only an answer's first step number is checked. So if its steps begin with `1.`, a later answer that's
-headed just `2.` is still joined to it, with no warning.
-
-A line that doesn't begin with "name" or "puzzle" is no heading. That goes for `Pupil: Ben`, and for
-`Na me: Ben` with an unseen character in the gap. Below an answer, such a line is read as part of that
-answer, which shows as `?`, and the later answers go to the pupil above.
-
-A class file should be UTF-8, or its names may be garbled. Names that only look alike are different,
-such as "Zoë" with its accent stored in two ways, or a name with and without an unseen character.
+Three awkward timers, such as 3:07, 5:13 and 11:29, take a few seconds at ten moves, and each further
+move nearly triples that. So a search stops once it's large (about a gigabyte), and says how many
+turns it covered. `--max-turns N` makes it go that far instead, whatever memory it takes. To search
+further, N has to exceed the turns that it covered.
 
 ## Exit codes
 
@@ -184,6 +311,8 @@ such as "Zoë" with its accent stored in two ways, or a name with and without an
 | 5 | `score` printed some answer as not marked. |
 
 ## What's proved, and what's tested
+
+What's proved holds for every input, while a test tries only some.
 
 The proofs compare the program with two short definitions: src/rules.stet says what each step of an
 answer does and when an answer is valid, and src/wording.stet says what each word means. They hold
@@ -233,10 +362,10 @@ giving each result its exit code are only tested.
   correct answer gets 1, and a wrong one gets 0.
 - The table is made from every pupil's own scores, and a `--pupil` page from that pupil's.
 
-**Checked on every run:** the wording of each key. Before it's printed, it's read back and marked
+**The wording of each key is checked on every run.** Before it's printed, it's read back and marked
 like a pupil's answer, and the program stops unless it's correct, in the stated turns.
 
-**Only tested:**
+**These things are only tested:**
 - That a well-written answer, such as one in the sheet's own words, is read and not refused, on
   generated answers in several layouts.
 - That the words mean what the pupil meant, and that the other unclear wording above is refused.
@@ -262,3 +391,22 @@ like a pupil's answer, and the program stops unless it's correct, in the stated 
   page is compared with what `mark` prints for each answer alone.
 
 The replay is also compared with a grain-by-grain model, as a second opinion on src/rules.stet.
+
+## Working on the program
+
+`stet prove --thorough` proves the claims, and `stet test --thorough --scripts` runs the tests.
+NOTES.md has the rules that must always hold, and the smaller ones that this page leaves out.
+
+| To change | Look in src/ at |
+|-|-|
+| The options, messages and exit codes | main.stet |
+| What's printed | pages.stet |
+| How an answer is read | characters.stet, words.stet, clarity.stet and answers.stet, in that order |
+| How an answer is replayed and marked | sand.stet and marking.stet |
+| Class files and points | classes.stet and scoring.stet |
+| Which puzzles a sheet has | worksheets.stet |
+| The search | plans.stet, visits.stet and search.stet, with a proof in coverage.stet |
+
+Most modules have their tests beside them. The tests in src/commands/ run whole commands, and the
+scripts in test/ run the built program. The definitions in src/rules.stet and src/wording.stet, and
+the slow model in src/model.tests, repeat the rules on purpose, so keep them apart from the code.
